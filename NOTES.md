@@ -1,0 +1,16 @@
+# Notes
+
+## Open questions about the spec
+- **Who wins when one source overlaps itself?** The spec only ranks sources, and rules out the order of uploads. So the program that starts later wins, then the one that ends sooner, then the lesser id and title. A newer file therefore doesn't override an older one by itself: upload it in the older one's place.
+- **How long are "the coming weeks", and when is the night?** The window is 28 days from the last midnight in UTC, and the nightly merge is at 02:00 UTC.
+- **What is a schedule file?** No format is given, so it's CSV.
+- **May pins overlap?** No. The second is refused, so that one editor's correction never silently hides another's.
+
+## Rules that must always hold
+1. Every minute of a channel's window is in exactly one entry of its timeline: no gaps, and no double-booked minutes.
+2. No minute is given to a lower-ranked source when a higher-ranked one covers it, and a pin outranks every feed.
+3. A minute is "no listing" only when no source and no pin covers it.
+4. The pieces of a split program keep its title and identity, lie inside its start and end, and add up to exactly the minutes that it kept.
+5. Merging the same sources gives the same timeline, whatever order they were uploaded in.
+6. A pin stays on the timeline until an editor removes it or its day has passed, whatever merges run meanwhile.
+7. Only a signed-in editor sees or changes the listings.
