@@ -1,5 +1,8 @@
 // The tables.
 import server/db
+import server/idempotency_sql
+import server/members_sql
+import server/session_sql
 
 pub type Migrations {}
 
@@ -12,5 +15,8 @@ pub Migrations is db.Schema {
       "create_channel",
       "create table channel (id bigserial primary key, name text not null unique)",
     ),
+    idempotency_sql.create_table,
+    session_sql.create_table,
+    members_sql.create_table,
   ]
 }

@@ -4,29 +4,41 @@
 import cores
 import settings
 import system
+import server/account
 import server/config
 import server/db { Db }
 import server/http
+import server/session
+import server/session_sql
 import ./channels
 import ./database
+import ./editors
 
-fn add_routes(edit router: http.Router<Text>) { channels.add_routes(edit router) }
+fn add_routes(edit router: http.Router<Text>) {
+  // Whatever a route adds has a name or a time of its own, so a repeated request is refused.
+  router.ignore_idempotency_keys()
+  editors.add_routes(edit router)
+  channels.add_routes(edit router)
+}
 
 // HOSTS lists the names that the server answers to, and DATABASE_URL names the database.
-fn main() {
+pub fn main() {
   system.private_file_modes()
   host = settings.host("HOST") else "127.0.0.1"
   port = settings.port("PORT") else 8080
-  http_config = http.Config { max_body: 65_536 }
+  http_config = http.Config { max_body: 65_536, staff_role: editors.admin_role }
 
   // Check the settings first, since a migration can't be undone.
   http_config.validate(host)
   var opened = db.open_from_settings(db.all_serializable())
   opened.migrate<database.Migrations>()
 
-  cores.each(config.core_count(port), _ => {
-    with Db = opened {
-      http.serve(host, port, http_config, _ => :unknown, http.coded_errors, add_routes)
-    }
-  })
+  session.bearer_only()
+  account.reserve_hash_memory()
+  with Db = opened, session.Sessions = session_sql.in_db() {
+    editors.add_first_admin()
+    cores.each(config.core_count(port), _ => {
+      http.serve(host, port, http_config, editors.sign_in, http.coded_errors, add_routes)
+    })
+  }
 }
