@@ -1,5 +1,7 @@
 // Merges overlapping programs into one timeline. This module reads and saves nothing.
-import ./minutes { Minute, Span }
+import ./minutes { Span }
+
+part merge_proofs
 
 // A channel's sources are ranked from 1, which is the highest.
 pub type Rank = Int where it >= 1
@@ -22,8 +24,35 @@ pub spec fn outranks(a: Origin, b: Origin) -> Bool {
   rank_a < rank_b
 }
 
+// The spec leaves a source's own overlaps open. The last three tests only make the choice definite.
+pub spec fn beats(a: Program, b: Program) -> Bool {
+  if outranks(a.origin, b.origin) { return true }
+  if outranks(b.origin, a.origin) { return false }
+  if a.span.start != b.span.start { return a.span.start > b.span.start }
+  if a.span.end != b.span.end { return a.span.end < b.span.end }
+  if a.id != b.id { return a.id < b.id }
+  if a.title != b.title { return a.title < b.title }
+  a.origin is :feed(_, source_a) and b.origin is :feed(_, source_b) and source_a < source_b
+}
+
+pub spec fn keeps(programs: [Program], program: Program, minute: Int) -> Bool {
+  covers(program.span, minute)
+    and every rival in programs { not (covers(rival.span, minute) and beats(rival, program)) }
+}
+
+pub spec fn total_of_pieces(entries: [Entry], program: Program) -> Int {
+  entries.sum(entry => {
+    if entry.program is some(shown) and shown == program {
+      entry.span.end - entry.span.start
+    } else {
+      0
+    }
+  })
+}
+
 // ## Merging
 
+// Returns the timeline of the window, in order of time.
 pub fn merge(window: Span, programs: [Program]) -> List<Entry> {
   // No gaps, no double-booked minutes, and nothing outside the window.
   claim every minute: Int {
@@ -50,8 +79,47 @@ pub fn merge(window: Span, programs: [Program]) -> List<Entry> {
     }
   }
 
-  ordered = programs.sorted_by(program => program.precedence())
-  entries_of(window, ordered, winners_of(window, ordered))
+  // A program's pieces add up to exactly the minutes that it kept.
+  claim every program in programs {
+    total_of_pieces(result, program)
+      == range_list(window.start, window.end).count(minute => keeps(programs, program, minute))
+  }
+
+  ordered = by_precedence(programs)
+  winners = winners_of(window, ordered)
+  prove every program in programs {
+    minutes_won(window.start, window.end, ordered, winners, program)
+      == range_list(window.start, window.end).count(minute => keeps(programs, program, minute))
+  } by {
+    prove every minute in window.start..window.end {
+      is_won_by(ordered, winners, minute - window.start, program)
+        == keeps(programs, program, minute)
+    } by {
+      first_keeps(programs, ordered, program, minute, winners[minute - window.start])
+    }
+
+    count_same(
+      range_list(window.start, window.end),
+      minute => is_won_by(ordered, winners, minute - window.start, program),
+      minute => keeps(programs, program, minute),
+    )
+  }
+
+  entries_of(window, ordered, winners)
+}
+
+// The order that programs were uploaded in makes no difference.
+pub proof fn order_is_ignored(window: Span, programs: [Program], shuffled: [Program]) {
+  require is_permutation(programs, shuffled)
+  claim merge(window, programs) == merge(window, shuffled)
+
+  permutation_sorted(by_precedence(programs), by_precedence(shuffled), (a, b) => beats(a, b))
+}
+
+fn by_precedence(programs: [Program]) -> List<Program> {
+  claim is_permutation(result, programs) and is_ordered(result)
+
+  programs.sorted_by(program => program.precedence())
 }
 
 // The least of these wins a minute. Only equal programs tie, so the order that they came in never
@@ -63,14 +131,6 @@ fn Program.precedence(self) -> (Int, Int, Int, Str, Str, Str) {
   }
 
   (rank, -@span.start, @span.end, @id[..], @title[..], source)
-}
-
-// Whether `at` is the position of the first program that covers the minute, or is just past the
-// last program if none does.
-spec fn is_first_at(ordered: [Program], minute: Int, at: Int) -> Bool {
-  0 <= at <= ordered.size
-    and (at == ordered.size or covers(ordered[at].span, minute))
-    and every earlier in 0..at { not covers(ordered[earlier].span, minute) }
 }
 
 // For each minute of the window, returns the position of the program that wins it. Each program is
@@ -111,6 +171,11 @@ fn entries_of(window: Span, ordered: [Program], winners: [Int]) -> List<Entry> {
       }
   }
 
+  claim every program: Program {
+    total_of_pieces(result, program)
+      == minutes_won(window.start, window.end, ordered, winners, program)
+  }
+
   var entries = List<Entry>(), start = 0
   while start < winners.size {
     invariant 0 <= start <= winners.size
@@ -125,6 +190,11 @@ fn entries_of(window: Span, ordered: [Program], winners: [Int]) -> List<Entry> {
         and every minute in entry.span.start..entry.span.end {
           entry.program == ordered.get(winners[minute - window.start])
         }
+    }
+
+    invariant every program: Program {
+      total_of_pieces(entries, program)
+        == minutes_won(window.start, window.start + start, ordered, winners, program)
     }
 
     var end = start + 1

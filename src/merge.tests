@@ -1,3 +1,5 @@
+import random
+
 fn span(start: Int, end: Int) -> Span { Span { start, end } }
 
 fn listed(rank: Int, title: Str, start: Int, end: Int) -> Program {
@@ -92,4 +94,11 @@ test "matches a plain model, and splits a program only where it loses" (sketches
   }
 
   expect minute == 30
+}
+
+test "any order of the same programs gives the same timeline" (sketches: List<Sketch>, seed: u64) {
+  programs = sketches.map(one => one.program())
+  var shuffled = copy programs, rng = random.new(seed)
+  rng.shuffle(edit shuffled)
+  expect merge(span(5, 30), shuffled) == merge(span(5, 30), programs)
 }

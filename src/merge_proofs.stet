@@ -1,0 +1,42 @@
+// The terms and the lemma that only the proofs in merge.stet need.
+part of merge
+
+// Whether `at` is the position of the first program that covers the minute, or is just past the
+// last program if none does.
+spec fn is_first_at(ordered: [Program], minute: Int, at: Int) -> Bool {
+  0 <= at <= ordered.size
+    and (at == ordered.size or covers(ordered[at].span, minute))
+    and every earlier in 0..at { not covers(ordered[earlier].span, minute) }
+}
+
+spec fn is_ordered(programs: [Program]) -> Bool {
+  every later in 0..programs.size {
+    every earlier in 0..later { not beats(programs[later], programs[earlier]) }
+  }
+}
+
+proof fn first_keeps(
+  programs: [Program],
+  ordered: [Program],
+  program: Program,
+  minute: Int,
+  at: Int,
+) {
+  require is_permutation(ordered, programs), is_ordered(ordered), programs.has(program)
+  require is_first_at(ordered, minute, at)
+  claim keeps(programs, program, minute) == (at < ordered.size and ordered[at] == program)
+}
+
+spec fn is_won_by(ordered: [Program], winners: [Int], i: Int, program: Program) -> Bool {
+  0 <= i < winners.size and 0 <= winners[i] < ordered.size and ordered[winners[i]] == program
+}
+
+spec fn minutes_won(
+  start: Int,
+  end: Int,
+  ordered: [Program],
+  winners: [Int],
+  program: Program,
+) -> Int {
+  range_list(start, end).count(minute => is_won_by(ordered, winners, minute - start, program))
+}
