@@ -14,3 +14,7 @@
 5. Merging the same sources gives the same timeline, whatever order they were uploaded in.
 6. A pin stays on the timeline until an editor removes it or its day has passed, whatever merges run meanwhile.
 7. Only a signed-in editor sees or changes the listings.
+
+## Other rules
+- All editors share all channels.
+- A source belongs to one channel, so a feed that serves several is added to each. A new source is ranked last.

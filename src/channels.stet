@@ -21,6 +21,17 @@ pub fn add_routes(edit router: http.Router<Text>) {
   router.change("POST /channels", add_channel)
 }
 
+pub fn find(edit tx: Tx, id: Int) -> Channel { error.found(tx.find<Channel>(Channels.rows(), id)) }
+
+// A channel that no other transaction can change until this one ends.
+pub check Locked { pub id: Int }
+
+// Every change to a channel's rows, in any table, begins with this. The database is opened at read
+// committed, so this lock is what keeps a check true until the commit.
+pub fn lock(edit tx: Tx, id: Int) -> Locked {
+  Locked { id: error.found(tx.find_for_update<Channel>(Channels.rows(), id)).id }
+}
+
 fn list_channels(_: SignedIn<Text>, paging: owned.Wanted<100>) -> Page<Channel> {
   db.page<Channel>(Channels.rows(), "id", paging.page())
 }

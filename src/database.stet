@@ -18,5 +18,17 @@ pub Migrations is db.Schema {
     idempotency_sql.create_table,
     session_sql.create_table,
     members_sql.create_table,
+    db.step(
+      "create_source",
+      """
+        create table source (
+          id bigserial primary key,
+          channel_id bigint not null references channel,
+          name text not null,
+          rank bigint not null check (rank >= 1),
+          unique (channel_id, name),
+          unique (channel_id, rank) deferrable)
+        """,
+    ),
   ]
 }

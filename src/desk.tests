@@ -28,3 +28,18 @@ pub fn new_editor(name: Str) -> TestClient {
   expect signed_in("admin").post("/editors", login_of(name)).status() == 201
   signed_in(name)
 }
+
+pub fn named(name: Str) -> Text { json.object().put("name", name).finish() }
+
+// Returns the channel's path.
+pub fn new_channel(editor: TestClient, name: Str) -> Text {
+  "/channels/{editor.post("/channels", named(name)).int_at("id")}"
+}
+
+pub fn new_source(editor: TestClient, channel: Str, name: Str) -> Int {
+  editor.post("{channel}/sources", named(name)).int_at("id")
+}
+
+pub fn rank(editor: TestClient, channel: Str, source_ids: [Int]) -> Reply {
+  editor.put("{channel}/ranking", json.object().put("source_ids", source_ids).finish())
+}

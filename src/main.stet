@@ -13,12 +13,14 @@ import server/session_sql
 import ./channels
 import ./database
 import ./editors
+import ./sources
 
 fn add_routes(edit router: http.Router<Text>) {
   // Whatever a route adds has a name or a time of its own, so a repeated request is refused.
   router.ignore_idempotency_keys()
   editors.add_routes(edit router)
   channels.add_routes(edit router)
+  sources.add_routes(edit router)
 }
 
 // HOSTS lists the names that the server answers to, and DATABASE_URL names the database.
@@ -30,7 +32,10 @@ pub fn main() {
 
   // Check the settings first, since a migration can't be undone.
   http_config.validate(host)
-  var opened = db.open_from_settings(db.all_serializable())
+
+  // Changes to one channel take turns, by `channels.lock`. At serializable, long merges of
+  // different channels could also conflict, and have to start again.
+  var opened = db.open_from_settings(db.all_read_committed())
   opened.migrate<database.Migrations>()
 
   session.bearer_only()

@@ -1,0 +1,92 @@
+// Each channel's sources, and their ranking.
+import error
+import json { Json }
+import sql { Row }
+import server/db { Tx }
+import server/http { Created, SignedIn }
+import server/row
+import server/tables
+import server/verbs { Verbs }
+import ./channels { Name }
+import ./merge { Rank }
+
+const max_sources_per_channel = 100
+
+pub data Source is Json, Row { id: Int, name: Text, rank: Rank }
+
+type Sources {}
+
+Sources is tables.Shared {
+  name = "source"
+  fixed = ["channel_id"]
+}
+
+pub fn add_routes(edit router: http.Router<Text>) {
+  router.query("GET /channels/:channel_id/sources", list_sources)
+  router.change("POST /channels/:channel_id/sources", add_source)
+  router.change("DELETE /channels/:channel_id/sources/:source_id", remove_source)
+  router.change("PUT /channels/:channel_id/ranking", set_ranking)
+}
+
+// Highest rank first.
+pub fn of_channel(edit tx: Tx, channel_id: Int) -> List<Source> {
+  tx.all<Source>("select * from {Sources.rows()} where channel_id = {channel_id} order by rank")
+}
+
+// Fails with 404 unless the source is that channel's.
+pub fn find(edit tx: Tx, channel_id: Int, source_id: Int) -> Source {
+  error.found(tx.find<Source>(Sources.rows().where("channel_id = {channel_id}"), source_id))
+}
+
+data Ranked is Json { items: List<Source> }
+
+fn list_sources(_: SignedIn<Text>, edit tx: Tx, channel_id: Int) -> Ranked {
+  channel = channels.find(edit tx, channel_id)
+  Ranked { items: of_channel(edit tx, channel.id) }
+}
+
+data NewSource is Json { name: Name }
+
+// A new source is ranked last, so that it displaces nothing until an editor says so.
+fn add_source(_: SignedIn<Text>, edit tx: Tx, channel_id: Int, new: NewSource) -> Created<Source> {
+  channel = channels.lock(edit tx, channel_id)
+  others = of_channel(edit tx, channel.id)
+  if others.any(other => other.name == new.name) {
+    fail error.conflict("The channel already has a source of that name.", code: "name_taken")
+  }
+
+  if others.size >= max_sources_per_channel {
+    fail error.conflict("A channel can have {max_sources_per_channel} sources.", code: "quota")
+  }
+
+  Created(row.required(tx.execute_one<Source>("""
+    insert into {Sources.rows()} (channel_id, name, rank)
+    values ({channel.id}, {new.name}, {others.size + 1}) returning *
+    """)))
+}
+
+fn remove_source(_: SignedIn<Text>, edit tx: Tx, channel_id: Int, source_id: Int) {
+  channel = channels.lock(edit tx, channel_id)
+  source = find(edit tx, channel.id, source_id)
+  tx.must_change("delete from {Sources.rows()} where id = {source.id}")
+  tx.execute("""
+    update {Sources.rows()} set rank = rank - 1
+    where channel_id = {channel.id} and rank > {source.rank}
+    """)
+}
+
+data Ranking is Json { source_ids: List<Int> }
+
+fn set_ranking(_: SignedIn<Text>, edit tx: Tx, channel_id: Int, ranking: Ranking) -> Ranked {
+  channel = channels.lock(edit tx, channel_id)
+  known_ids = of_channel(edit tx, channel.id).map(source => source.id)
+  if ranking.source_ids.sorted() != known_ids.sorted() {
+    fail error.conflict("List each of the channel's sources once.", code: "wrong_sources")
+  }
+
+  tx.execute("""
+    update {Sources.rows()} set rank = array_position({ranking.source_ids}::bigint[], id)
+    where channel_id = {channel.id}
+    """)
+  Ranked { items: of_channel(edit tx, channel.id) }
+}
