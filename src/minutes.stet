@@ -1,4 +1,5 @@
 // Times in a schedule, which are whole minutes.
+import time
 
 // Counted from the start of 1970 in UTC. The range is the years 0 to 9999, which RFC 3339 can
 // write.
@@ -8,3 +9,25 @@ pub type Minute = Int where -1_036_120_320 <= it < 4_223_371_680
 pub data Span { start: Minute, end: Minute } where start < end
 
 pub fn Span.length(self) -> Int { @end - @start }
+
+// A minute as requests, replies and schedule files write it, which is RFC 3339 with any offset.
+pub data Time { minute: Minute }
+
+pub Time is Shown {
+  fn text(self) -> Text { "{time.Timestamp.of(Moment.from_seconds(@minute * 60))}" }
+}
+
+pub Time is FromText {
+  misfit = "must be a whole minute with its offset, such as 2027-03-01T18:30:00Z"
+
+  fn read(text: Str) -> Time? {
+    moment = try time.parse(text)
+    if moment.micros() % 60_000_000 != 0 { return none }
+    Time { minute: try Minute.of(moment.seconds() / 60) }
+  }
+}
+
+// Returns none unless `end` is after `start`.
+pub fn between(start: Time, end: Time) -> Span? {
+  if start.minute < end.minute { Span { start: start.minute, end: end.minute } } else { none }
+}

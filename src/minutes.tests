@@ -1,0 +1,20 @@
+expect Time.read("1970-01-01T01:00:00Z") == Time { minute: 60 }
+expect Time.read("1970-01-01T01:00:00+02:00") == Time { minute: -60 }
+expect "{Time { minute: 90 }}" == "1970-01-01T01:30:00Z"
+expect Time.read("0000-01-01T00:00:00Z") == Time { minute: -1_036_120_320 }
+expect Time.read("9999-12-31T23:59:00Z") == Time { minute: 4_223_371_679 }
+
+test "a time isn't rounded, and its offset isn't guessed" {
+  text = each(
+    "2027-03-01T18:30:01Z",
+    "2027-03-01T18:30:00.5Z",
+    "1969-03-01T18:30:30Z",
+    "2027-03-01T18:30:00",
+    "2027-02-30T18:30:00Z",
+    "9999-12-31T23:59:00-01:00",
+    "",
+  )
+  expect Time.read(text) is none
+}
+
+test "a time reads back" (written: Time) { expect Time.read("{written}") == written }

@@ -1,0 +1,38 @@
+// Reads a source's schedule file, which is CSV with the columns id, title, start and end.
+import csv { Csv }
+import error
+import ./minutes { Span, Time }
+
+pub type Title = Text where is_label(it, 200), "must be 1 to 200 characters"
+type ProgramId = Text where is_label(it, 100), "must be 1 to 100 characters"
+
+// Postgres can't store a NUL.
+fn is_label(text: Str, max_chars: Int) -> Bool {
+  not text.is_blank() and text.char_count() <= max_chars and not text.has(0)
+}
+
+pub data Listing { id: Text, title: Text, span: Span }
+
+data Line is Csv { id: ProgramId, title: Title, start: Time, end: Time }
+
+const columns: List<Text> = ["id", "title", "start", "end"]
+const max_columns = 1_000
+
+// Fails with 400 at the first fault, since a file with a line left out would show false gaps.
+pub fn parse(content: [u8]) -> List<Listing> {
+  text = content.utf8() else fail error.bad_request("the file isn't UTF-8")
+  var reader = csv.named_reader(text, ',', max_columns) catch e { fail e.error() }
+  if not columns.all(column => reader.names.has(column)) {
+    fail error.bad_request("the first line must name the columns id, title, start and end")
+  }
+
+  var listings = List<Listing>()
+  while reader.next() catch e { fail e.error() } {
+    line = reader.decode<Line>() catch e { fail e.error() }
+    span = minutes.between(line.start, line.end)
+      else fail error.bad_request("end: must be after start, on line {reader.line}")
+    listings.push(Listing { id: line.id, title: line.title, span })
+  }
+
+  listings
+}
