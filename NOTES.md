@@ -18,3 +18,5 @@
 ## Other rules
 - All editors share all channels.
 - A source belongs to one channel, so a feed that serves several is added to each. A new source is ranked last.
+- An upload is saved whole or not at all, and one faulty line refuses it. A time with seconds, or with no offset, is a fault.
+- Removing a source removes its files. Nothing else removes a file, however old it is.

@@ -30,5 +30,25 @@ pub Migrations is db.Schema {
           unique (channel_id, rank) deferrable)
         """,
     ),
+    // A column that ends in _minute counts minutes from the start of 1970 in UTC.
+    db.step(
+      "create_schedule_file",
+      """
+        create table schedule_file (
+          id bigserial primary key,
+          source_id bigint not null references source on delete cascade,
+          name text not null,
+          listing_count bigint not null,
+          uploaded_at timestamptz not null default now(),
+          unique (source_id, name));
+        create table listing (
+          file_id bigint not null references schedule_file on delete cascade,
+          program_id text not null,
+          title text not null,
+          start_minute bigint not null,
+          end_minute bigint not null check (end_minute > start_minute));
+        create index listing_by_file on listing (file_id, end_minute)
+        """,
+    ),
   ]
 }

@@ -2,6 +2,7 @@
 // clock. The clock starts just after 09:00 UTC on 2027-03-01.
 import json
 import keys { FakeKeys }
+import multipart
 import server/db { Schema }
 import server/scenarios { Reply, TestClient, anonymous, as_user }
 import server/test_db
@@ -42,4 +43,21 @@ pub fn new_source(editor: TestClient, channel: Str, name: Str) -> Int {
 
 pub fn rank(editor: TestClient, channel: Str, source_ids: [Int]) -> Reply {
   editor.put("{channel}/ranking", json.object().put("source_ids", source_ids).finish())
+}
+
+// A line of a schedule file, for 2027-03-02. The program's id is its title in lower case.
+pub fn line(title: Str, start: Str, end: Str) -> Text {
+  "{title.lower_ascii()},{title},2027-03-02T{start}:00Z,2027-03-02T{end}:00Z\n"
+}
+
+// Each file is a name, and the lines after the header.
+pub fn upload(editor: TestClient, path: Str, files: [(Text, Text)]) -> Reply {
+  contents = files.map(file => "id,title,start,end\n{file.1}")
+  var parts = List<multipart.Part>()
+  for at, file in files {
+    parts.push(:file("file", file.0, "text/csv", contents[at].bytes))
+  }
+
+  form = multipart.encode(parts) catch e { panic("the form can't be written: {e}") }
+  editor.with_header("content-type", form.content_type).call_with_bytes("POST", path, form.body)
 }

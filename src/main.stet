@@ -14,6 +14,7 @@ import ./channels
 import ./database
 import ./editors
 import ./sources
+import ./uploads
 
 fn add_routes(edit router: http.Router<Text>) {
   // Whatever a route adds has a name or a time of its own, so a repeated request is refused.
@@ -21,6 +22,7 @@ fn add_routes(edit router: http.Router<Text>) {
   editors.add_routes(edit router)
   channels.add_routes(edit router)
   sources.add_routes(edit router)
+  uploads.add_routes(edit router)
 }
 
 // HOSTS lists the names that the server answers to, and DATABASE_URL names the database.

@@ -10,6 +10,15 @@ pub data Span { start: Minute, end: Minute } where start < end
 
 pub fn Span.length(self) -> Int { @end - @start }
 
+const minutes_per_day = 24 * 60
+const window_days = 28
+
+// The minutes that a merge covers, from the last midnight in UTC.
+pub fn window_at(now: Moment) -> Span {
+  start = time.date(now).day_number() * minutes_per_day
+  Span { start, end: start + window_days * minutes_per_day }
+}
+
 // A minute as requests, replies and schedule files write it, which is RFC 3339 with any offset.
 pub data Time { minute: Minute }
 

@@ -18,3 +18,8 @@ test "a time isn't rounded, and its offset isn't guessed" {
 }
 
 test "a time reads back" (written: Time) { expect Time.read("{written}") == written }
+
+test "the window is four weeks from the last midnight" {
+  expect window_at(Moment.from_seconds(86_399)) == Span { start: 0, end: 40_320 }
+  expect window_at(Moment.from_seconds(86_400)) == Span { start: 1_440, end: 41_760 }
+}

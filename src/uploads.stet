@@ -1,0 +1,159 @@
+// The schedule files that editors upload for each source, and the listings in them.
+import error
+import json { Json }
+import multipart
+import sql { Row }
+import server/db { Page, Tx }
+import server/http { Created, Request, SignedIn }
+import server/owned
+import server/row
+import server/tables
+import server/verbs { Verbs }
+import ./channels { Locked, Name }
+import ./minutes { Minute }
+import ./schedule_file { Listing }
+import ./sources
+
+// This bounds the work of a merge, so listings that ended before the window don't count.
+const max_upcoming_listings = 100_000
+
+const upload_limits = http.Options { max_body: 20 << 20, cpu: 10s, time_limit: 2m }
+
+data File is Json, Row { id: Int, name: Text, listing_count: Int, uploaded_at: Moment }
+
+type Files {}
+Files is tables.Shared { name = "schedule_file" }
+
+data ListingRow is Row {
+  file_id: Int,
+  program_id: Text,
+  title: Text,
+  start_minute: Minute,
+  end_minute: Minute,
+}
+
+type Listings {}
+Listings is tables.Shared { name = "listing" }
+
+pub fn add_routes(edit router: http.Router<Text>) {
+  router.query("GET /channels/:channel_id/sources/:source_id/files", list_files)
+  router.with(upload_limits, group => {
+    group.write("POST /channels/:channel_id/sources/:source_id/files", upload)
+  })
+
+  router.change("DELETE /channels/:channel_id/sources/:source_id/files/:file_id", remove_file)
+}
+
+fn list_files(
+  _: SignedIn<Text>,
+  edit tx: Tx,
+  channel_id: Int,
+  source_id: Int,
+  paging: owned.Wanted<100>,
+) -> Page<File> {
+  source = sources.find(edit tx, channel_id, source_id)
+  tx.page<File>(Files.rows().where("source_id = {source.id}"), "id", paging.page())
+}
+
+data UploadOptions is http.Query { replace: Bool = false }
+data Uploaded is Json { items: List<File> }
+data ParsedFile { name: Name, listings: List<Listing> }
+
+// Saves all of the form's files, or none.
+fn upload(
+  _: SignedIn<Text>,
+  request: Request,
+  channel_id: Int,
+  source_id: Int,
+  options: UploadOptions,
+  form: multipart.Form,
+) -> Created<Uploaded> {
+  files = request.compute(() => parse_files(form.files))
+  Created(db.transaction(tx => {
+    channel = channels.lock(edit tx, channel_id)
+    source = sources.find(edit tx, channel.id, source_id)
+    var items = List<File>()
+    for file in files {
+      // Only on request, or two weeks' files that share a name would lose one, by upload order.
+      if options.replace {
+        tx.execute(
+          "delete from {Files.rows()} where source_id = {source.id} and name = {file.name}"
+        )
+      }
+
+      items.push(add_file(edit tx, source.id, file))
+    }
+
+    check_quota(edit tx, channel)
+    Uploaded { items }
+  }))
+}
+
+fn parse_files(files: [multipart.UploadedFile]) -> List<ParsedFile> {
+  if files.is_empty() { fail error.bad_request("the form has no file") }
+  var parsed = List<ParsedFile>()
+  for at, file in files {
+    name = Name.of(file.header.client_file_name)
+      else fail error.bad_request("file {at + 1}: its name must be 1 to 100 characters")
+    if parsed.any(other => other.name == name) {
+      fail error.bad_request("file {at + 1}: an earlier one has the same name")
+    }
+
+    listings = schedule_file.parse(file.content) catch e { fail in_file(e, name) }
+    parsed.push(ParsedFile { name, listings })
+  }
+
+  parsed
+}
+
+// Puts the file's name in front of the message, and of the column if it names one.
+fn in_file(take fault: error.Error, name: Str) -> error.Error {
+  column = error.field_of(fault)
+  place = if column.is_empty() { "{name}" } else { "{name}: {column}" }
+  error.with_field(fault, place)
+}
+
+fn add_file(edit tx: Tx, source_id: Int, file: ParsedFile) -> File {
+  added = tx.execute_one<File>("""
+    insert into {Files.rows()} (source_id, name, listing_count)
+    values ({source_id}, {file.name}, {file.listings.size})
+    on conflict (source_id, name) do nothing returning *
+    """)
+    else fail error.conflict(
+      "The source already has a file of that name. Add ?replace=true to replace it.",
+      code: "name_taken",
+    )
+
+  _ = tx.insert_all(
+    Listings.rows(),
+    file.listings.map(listing => ListingRow {
+      file_id: added.id,
+      program_id: listing.id,
+      title: listing.title,
+      start_minute: listing.span.start,
+      end_minute: listing.span.end,
+    }),
+  )
+
+  added
+}
+
+fn check_quota(edit tx: Tx, channel: Locked) {
+  source_ids = sources.of_channel(edit tx, channel.id).map(source => source.id)
+  upcoming = row.required(tx.one<Int>("""
+    select count(*) from {Listings.rows()} join {Files.rows()} on schedule_file.id = listing.file_id
+    where source_id = any({source_ids}) and end_minute > {minutes.window_at(Clock.now()).start}
+    """))
+  if upcoming > max_upcoming_listings {
+    fail error.conflict(
+      "A channel can have {max_upcoming_listings} upcoming listings.",
+      code: "quota",
+    )
+  }
+}
+
+fn remove_file(_: SignedIn<Text>, edit tx: Tx, channel_id: Int, source_id: Int, file_id: Int) {
+  channel = channels.lock(edit tx, channel_id)
+  source = sources.find(edit tx, channel.id, source_id)
+  tx.must_change("delete from {Files.rows()} where id = {file_id} and source_id = {source.id}")
+}

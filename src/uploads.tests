@@ -1,0 +1,66 @@
+import keys
+import server/scenarios
+import server/test_db
+import ./desk { line, new_channel, new_source, signed_in, with_server }
+
+with scenarios
+with Keys, keys.KeyChecks = desk.fake_keys()
+
+test "files are uploaded, replaced only on request, and removed" {
+  with_server(() => {
+    editor = signed_in("admin")
+    channel = new_channel(editor, "One")
+    files = "{channel}/sources/{new_source(editor, channel, "feed")}/files"
+    (news, film) = (line("News", "18:00", "19:00"), line("Film", "19:00", "21:00"))
+    expect desk.upload(editor, files, [("a.csv", news), ("b.csv", news + film)]).status() == 201
+    expect editor.get(files).int_at("items.1.listing_count") == 2
+
+    expect desk.upload(editor, files, [("b.csv", film)]).status() == 409
+    replaced = desk.upload(editor, "{files}?replace=true", [("b.csv", film)])
+    expect replaced.int_at("items.0.listing_count") == 1
+    expect test_db.rows("select title from listing order by title")
+      == [[some("Film")], [some("News")]]
+
+    expect editor.delete("{files}/{replaced.int_at("items.0.id")}").status() == 204
+    expect editor.get(files).int_at("items.size") == 1
+    expect test_db.rows("select title from listing") == [[some("News")]]
+  })
+}
+
+test "an upload with a fault saves nothing, and says where the fault is" {
+  with_server(() => {
+    editor = signed_in("admin")
+    channel = new_channel(editor, "One")
+    files = "{channel}/sources/{new_source(editor, channel, "feed")}/files"
+    (good, backward) = (line("News", "18:00", "19:00"), line("Film", "21:00", "19:00"))
+    expect desk.upload(editor, files, [("a.csv", good)]).status() == 201
+
+    refused =
+      desk.upload(editor, "{files}?replace=true", [("a.csv", ""), ("b.csv", good + backward)])
+    expect refused.status() == 400
+    expect refused.text_at("message") == "b.csv: end: must be after start, on line 3"
+    expect desk.upload(editor, files, [("c.csv", line(" ", "18:00", "19:00"))]).text_at("message")
+      == "c.csv: id: must be 1 to 100 characters, on line 2"
+    expect desk.upload(editor, files, [("b.csv", good), ("a.csv", good)]).status() == 409
+    expect desk.upload(editor, "{files}?replace=true", [("a.csv", ""), ("a.csv", "")]).status()
+      == 400
+    expect desk.upload(editor, files, [("x".repeat(101), good)]).status() == 400
+    expect desk.upload(editor, files, []).status() == 400
+
+    listed = editor.get(files)
+    expect listed.int_at("items.size") == 1 and listed.int_at("items.0.listing_count") == 1
+  })
+}
+
+test "a file is reached only through its own channel and source" {
+  with_server(() => {
+    editor = signed_in("admin")
+    (channel, other) = (new_channel(editor, "One"), new_channel(editor, "Two"))
+    (feed, sports) = (new_source(editor, channel, "feed"), new_source(editor, channel, "sports"))
+    id = desk.upload(editor, "{channel}/sources/{feed}/files", [("a.csv", "")]).int_at("items.0.id")
+    expect desk.upload(editor, "{other}/sources/{feed}/files", [("b.csv", "")]).status() == 404
+    expect editor.get("{other}/sources/{feed}/files").status() == 404
+    expect editor.delete("{other}/sources/{feed}/files/{id}").status() == 404
+    expect editor.delete("{channel}/sources/{sports}/files/{id}").status() == 404
+  })
+}
