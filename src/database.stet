@@ -1,5 +1,6 @@
 // The tables.
 import server/db
+import server/db_group
 import server/idempotency_sql
 import server/members_sql
 import server/session_sql
@@ -48,6 +49,30 @@ pub Migrations is db.Schema {
           start_minute bigint not null,
           end_minute bigint not null check (end_minute > start_minute));
         create index listing_by_file on listing (file_id, end_minute)
+        """,
+    ),
+    db_group.create_table,
+    db.step(
+      "create_timeline",
+      """
+        alter table channel add column revision bigint not null default 0;
+        create table timeline (
+          channel_id bigint primary key references channel,
+          start_minute bigint not null,
+          end_minute bigint not null,
+          revision bigint not null,
+          merged_at timestamptz not null);
+        create table timeline_entry (
+          channel_id bigint not null references timeline,
+          start_minute bigint not null,
+          end_minute bigint not null check (end_minute > start_minute),
+          kind text not null,
+          title text not null,
+          source text,
+          program_id text,
+          program_start_minute bigint check (program_start_minute <= start_minute),
+          program_end_minute bigint check (program_end_minute >= end_minute),
+          primary key (channel_id, start_minute))
         """,
     ),
   ]

@@ -61,3 +61,24 @@ pub fn upload(editor: TestClient, path: Str, files: [(Text, Text)]) -> Reply {
   form = multipart.encode(parts) catch e { panic("the form can't be written: {e}") }
   editor.with_header("content-type", form.content_type).call_with_bytes("POST", path, form.body)
 }
+
+pub fn add_file(editor: TestClient, channel: Str, source_id: Int, name: Str, lines: Str) {
+  path = "{channel}/sources/{source_id}/files"
+  expect upload(editor, path, [("{name}", "{lines}")]).status() == 201
+}
+
+// The entries from 18:00 on 2027-03-02 until midnight, each with its start and who won it.
+pub fn evening(editor: TestClient, channel: Str) -> Text {
+  shown = editor.get("{channel}/timeline?from=2027-03-02T18:00:00Z&to=2027-03-03T00:00:00Z")
+  List
+    .filled_by(shown.int_at("entries.size"), i => {
+      winner = match shown.text_at("entries.{i}.kind") {
+        "feed" => " ({shown.text_at("entries.{i}.source")})"
+        "pin" => " (pin)"
+        else => ""
+      }
+
+      "{shown.text_at("entries.{i}.start")[11..16]} {shown.text_at("entries.{i}.title")}{winner}"
+    })
+    .join(", ")
+}

@@ -14,6 +14,7 @@ import ./channels
 import ./database
 import ./editors
 import ./sources
+import ./timelines
 import ./uploads
 
 fn add_routes(edit router: http.Router<Text>) {
@@ -23,6 +24,7 @@ fn add_routes(edit router: http.Router<Text>) {
   channels.add_routes(edit router)
   sources.add_routes(edit router)
   uploads.add_routes(edit router)
+  timelines.add_routes(edit router)
 }
 
 // HOSTS lists the names that the server answers to, and DATABASE_URL names the database.

@@ -49,7 +49,7 @@ data NewSource is Json { name: Name }
 
 // A new source is ranked last, so that it displaces nothing until an editor says so.
 fn add_source(_: SignedIn<Text>, edit tx: Tx, channel_id: Int, new: NewSource) -> Created<Source> {
-  channel = channels.lock(edit tx, channel_id)
+  channel = channels.lock_and_revise(edit tx, channel_id)
   others = of_channel(edit tx, channel.id)
   if others.any(other => other.name == new.name) {
     fail error.conflict("The channel already has a source of that name.", code: "name_taken")
@@ -66,7 +66,7 @@ fn add_source(_: SignedIn<Text>, edit tx: Tx, channel_id: Int, new: NewSource) -
 }
 
 fn remove_source(_: SignedIn<Text>, edit tx: Tx, channel_id: Int, source_id: Int) {
-  channel = channels.lock(edit tx, channel_id)
+  channel = channels.lock_and_revise(edit tx, channel_id)
   source = find(edit tx, channel.id, source_id)
   tx.must_change("delete from {Sources.rows()} where id = {source.id}")
   tx.execute("""
@@ -78,7 +78,7 @@ fn remove_source(_: SignedIn<Text>, edit tx: Tx, channel_id: Int, source_id: Int
 data Ranking is Json { source_ids: List<Int> }
 
 fn set_ranking(_: SignedIn<Text>, edit tx: Tx, channel_id: Int, ranking: Ranking) -> Ranked {
-  channel = channels.lock(edit tx, channel_id)
+  channel = channels.lock_and_revise(edit tx, channel_id)
   known_ids = of_channel(edit tx, channel.id).map(source => source.id)
   if ranking.source_ids.sorted() != known_ids.sorted() {
     fail error.conflict("List each of the channel's sources once.", code: "wrong_sources")

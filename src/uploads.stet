@@ -10,7 +10,8 @@ import server/row
 import server/tables
 import server/verbs { Verbs }
 import ./channels { Locked, Name }
-import ./minutes { Minute }
+import ./merge { Program }
+import ./minutes { Minute, Span }
 import ./schedule_file { Listing }
 import ./sources
 
@@ -44,6 +45,27 @@ pub fn add_routes(edit router: http.Router<Text>) {
   router.change("DELETE /channels/:channel_id/sources/:source_id/files/:file_id", remove_file)
 }
 
+// Returns the programs of all the channel's sources that have a minute in the window.
+pub fn programs_in(edit tx: Tx, channel: Locked, window: Span) -> List<Program> {
+  var programs = List<Program>()
+  for source in sources.of_channel(edit tx, channel.id) {
+    listings = tx.all<ListingRow>("""
+      select listing.* from {Listings.rows()} join {Files.rows()} on schedule_file.id = file_id
+      where source_id = {source.id} and end_minute > {window.start} and start_minute < {window.end}
+      """)
+    for listing in take listings {
+      programs.push(Program {
+        origin: :feed(source.rank, source.name),
+        id: listing.program_id,
+        title: listing.title,
+        span: Span { start: listing.start_minute, end: listing.end_minute },
+      })
+    }
+  }
+
+  programs
+}
+
 fn list_files(
   _: SignedIn<Text>,
   edit tx: Tx,
@@ -70,7 +92,7 @@ fn upload(
 ) -> Created<Uploaded> {
   files = request.compute(() => parse_files(form.files))
   Created(db.transaction(tx => {
-    channel = channels.lock(edit tx, channel_id)
+    channel = channels.lock_and_revise(edit tx, channel_id)
     source = sources.find(edit tx, channel.id, source_id)
     var items = List<File>()
     for file in files {
@@ -153,7 +175,7 @@ fn check_quota(edit tx: Tx, channel: Locked) {
 }
 
 fn remove_file(_: SignedIn<Text>, edit tx: Tx, channel_id: Int, source_id: Int, file_id: Int) {
-  channel = channels.lock(edit tx, channel_id)
+  channel = channels.lock_and_revise(edit tx, channel_id)
   source = sources.find(edit tx, channel.id, source_id)
   tx.must_change("delete from {Files.rows()} where id = {file_id} and source_id = {source.id}")
 }

@@ -1,0 +1,109 @@
+import keys
+import server/scenarios
+import ./desk { add_file, evening, line, new_channel, new_source, signed_in, with_server }
+
+with scenarios
+with Keys, keys.KeyChecks = desk.fake_keys()
+
+test "a new channel's timeline is four weeks of filler" {
+  with_server(() => {
+    editor = signed_in("admin")
+    shown = editor.get("{new_channel(editor, "One")}/timeline")
+    expect shown.text_at("start") == "2027-03-01T00:00:00Z"
+    expect shown.text_at("end") == "2027-03-29T00:00:00Z"
+    expect shown.json_at("entries")
+      == `[{"start":"2027-03-01T00:00:00Z","end":"2027-03-29T00:00:00Z","kind":"no_listing","title":"No listing"}]`
+    expect editor.get("/channels/99/timeline").status() == 404
+    expect editor.post("/channels/99/merge", "").status() == 404
+  })
+}
+
+test "a merge splits a program around a higher source, and follows a new ranking" {
+  with_server(() => {
+    editor = signed_in("admin")
+    (channel, other) = (new_channel(editor, "One"), new_channel(editor, "Two"))
+    (sports, feed) = (new_source(editor, channel, "sports"), new_source(editor, channel, "feed"))
+    add_file(editor, channel, feed, "a.csv", line("Film", "18:00", "21:00"))
+    add_file(editor, channel, sports, "a.csv", line("Match", "19:00", "20:00"))
+    add_file(
+      editor,
+      other,
+      new_source(editor, other, "feed"),
+      "a.csv",
+      line("Quiz", "18:00", "23:00"),
+    )
+
+    expect editor.post("{channel}/merge", "").body == `{"entry_count":5,"no_listing_minutes":40140}`
+    expect evening(editor, channel)
+      == "18:00 Film (feed), 19:00 Match (sports), 20:00 Film (feed), 21:00 No listing"
+    one_minute = editor.get("{channel}/timeline?from=2027-03-02T20:00:00Z&to=2027-03-02T20:01:00Z")
+    expect one_minute.json_at("entries")
+      == `[{"start":"2027-03-02T20:00:00Z","end":"2027-03-02T21:00:00Z","kind":"feed","title":"Film",`
+        + `"source":"feed","program_id":"film","program_start":"2027-03-02T18:00:00Z",`
+        + `"program_end":"2027-03-02T21:00:00Z"}]`
+    backward = editor.get("{channel}/timeline?from=2027-03-02T20:00:00Z&to=2027-03-02T19:00:00Z")
+    expect backward.status() == 400
+
+    _ = desk.rank(editor, channel, [feed, sports])
+    _ = editor.post("{channel}/merge", "")
+    expect evening(editor, channel) == "18:00 Film (feed), 21:00 No listing"
+  })
+}
+
+test "programs that cross the window's edges are cut there" {
+  with_server(() => {
+    editor = signed_in("admin")
+    channel = new_channel(editor, "One")
+    add_file(
+      editor,
+      channel,
+      new_source(editor, channel, "feed"),
+      "a.csv",
+      """
+        a,Early,2027-02-28T23:00:00Z,2027-03-01T01:01:00+01:00
+        b,Late,2027-03-28T23:59:00Z,9999-12-31T23:59:00Z
+        """,
+    )
+
+    expect editor.post("{channel}/merge", "").body == `{"entry_count":3,"no_listing_minutes":40318}`
+    expect editor.get("{channel}/timeline").text_at("entries.2.end") == "2027-03-29T00:00:00Z"
+  })
+}
+
+test "the order of uploads doesn't matter, even where one source's files disagree" {
+  with_server(() => {
+    editor = signed_in("admin")
+    files = [("a.csv", line("Quiz", "18:00", "20:00")), ("b.csv", line("Film", "18:00", "20:00"))]
+    shown = [files.sorted(), files.reversed()].map(order => {
+      channel = new_channel(editor, order[0].0)
+      feed = new_source(editor, channel, "feed")
+      for (name, lines) in order { add_file(editor, channel, feed, name, lines) }
+      _ = editor.post("{channel}/merge", "")
+      editor.get("{channel}/timeline").json_at("entries")
+    })
+
+    expect shown[0] == shown[1] and shown[0].contains("Film")
+  })
+}
+
+test "each change to the sources leaves the timeline stale until the next merge" {
+  with_server(() => {
+    editor = signed_in("admin")
+    channel = new_channel(editor, "One")
+    for step in 0..5 {
+      before = evening(editor, channel)
+      match step {
+        0 => _ = new_source(editor, channel, "feed")
+        1 => add_file(editor, channel, 1, "a.csv", line("Film", "18:00", "21:00"))
+        2 => _ = desk.rank(editor, channel, [1])
+        3 => _ = editor.delete("{channel}/sources/1/files/1")
+        else => _ = editor.delete("{channel}/sources/1")
+      }
+
+      expect editor.get("{channel}/timeline").json_at("is_stale") == "true"
+      expect evening(editor, channel) == before
+      _ = editor.post("{channel}/merge", "")
+      expect editor.get("{channel}/timeline").json_at("is_stale") == "false"
+    }
+  })
+}
