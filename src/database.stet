@@ -75,5 +75,17 @@ pub Migrations is db.Schema {
           primary key (channel_id, start_minute))
         """,
     ),
+    db.step(
+      "create_pin",
+      """
+        create table pin (
+          id bigserial primary key,
+          channel_id bigint not null references timeline,
+          title text not null,
+          start_minute bigint not null,
+          end_minute bigint not null check (end_minute > start_minute));
+        create index pin_by_channel on pin (channel_id, id)
+        """,
+    ),
   ]
 }

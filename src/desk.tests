@@ -67,6 +67,15 @@ pub fn add_file(editor: TestClient, channel: Str, source_id: Int, name: Str, lin
   expect upload(editor, path, [("{name}", "{lines}")]).status() == 201
 }
 
+// Pins a title on 2027-03-02.
+pub fn pin(editor: TestClient, channel: Str, title: Str, start: Str, end: Str) -> Reply {
+  body = json.object()
+    .put("title", title)
+    .put("start", "2027-03-02T{start}:00Z")
+    .put("end", "2027-03-02T{end}:00Z")
+  editor.post("{channel}/pins", body.finish())
+}
+
 // The entries from 18:00 on 2027-03-02 until midnight, each with its start and who won it.
 pub fn evening(editor: TestClient, channel: Str) -> Text {
   shown = editor.get("{channel}/timeline?from=2027-03-02T18:00:00Z&to=2027-03-03T00:00:00Z")

@@ -13,6 +13,7 @@ import server/session_sql
 import ./channels
 import ./database
 import ./editors
+import ./pins
 import ./sources
 import ./timelines
 import ./uploads
@@ -25,6 +26,7 @@ fn add_routes(edit router: http.Router<Text>) {
   sources.add_routes(edit router)
   uploads.add_routes(edit router)
   timelines.add_routes(edit router)
+  pins.add_routes(edit router)
 }
 
 // HOSTS lists the names that the server answers to, and DATABASE_URL names the database.

@@ -1,4 +1,5 @@
 // What's saved of one channel's merge, as a plain value. timelines.stet locks, loads and saves it.
+import error
 import json { Json }
 import sql { Row }
 import ./merge { Entry, Program }
@@ -27,11 +28,65 @@ pub data EntryRow is Row {
   program_end_minute: Minute? = none,
 }
 
-// Entries are keyed by the minute that they start at.
-pub data Schedule { timeline: Timeline? = none, entries: Map<Int, EntryRow> = Map() }
+pub data Pin is Row { title: Text, start_minute: Minute, end_minute: Minute }
+  where start_minute < end_minute
 
-pub fn Schedule.remerge(edit self, take listed: List<Program>, revision: Int, now: Moment) {
-  window = minutes.window_at(now)
+const max_pins = 5_000
+
+// Entries are keyed by the minute that they start at, and pins by their ids.
+pub data Schedule {
+  timeline: Timeline? = none,
+  entries: Map<Int, EntryRow> = Map(),
+  pins: Map<Int, Pin> = Map(),
+}
+
+pub fn Schedule.add_pin(edit self, id: Int, pin: Pin, window: Span) {
+  require not @pins.has(id)
+
+  // No minute is pinned twice.
+  claim if succeeds {
+    every _, other in old @pins {
+      every minute in pin.start_minute..pin.end_minute {
+        not (other.start_minute <= minute < other.end_minute)
+      }
+    }
+  }
+
+  if pin.end_minute <= window.start {
+    fail error.bad_request("end: must be after the window's start")
+  }
+
+  for other_id, other in @pins {
+    if other.start_minute < pin.end_minute and pin.start_minute < other.end_minute {
+      fail error.conflict("It overlaps pin {other_id}.", code: "pin_overlaps")
+    }
+  }
+
+  if @pins.size >= max_pins {
+    fail error.conflict("A channel can have {max_pins} pins.", code: "quota")
+  }
+
+  @pins[id] = pin
+}
+
+pub fn Schedule.remerge(
+  edit self,
+  window: Span,
+  take listed: List<Program>,
+  revision: Int,
+  now: Moment,
+) {
+  // A merge never drops or alters a pin that has a minute in the window or after it.
+  claim every id, pin in old @pins {
+    if pin.end_minute > window.start { @pins.get(id) == some(pin) }
+  }
+
+  @pins.retain((_, pin) => pin.end_minute > window.start)
+  for id, pin in @pins {
+    span = Span { start: pin.start_minute, end: pin.end_minute }
+    listed.push(Program { origin: :pin, id: "{id}", title: pin.title, span })
+  }
+
   @entries = Map.of(merge.merge(window, listed), entry => (Int(entry.span.start), row_of(entry)))
   @timeline = Timeline {
     start_minute: window.start,
@@ -58,9 +113,12 @@ fn row_of(entry: Entry) -> EntryRow {
 
 // A change that leaves this false isn't saved.
 pub fn Schedule.is_valid(self) -> Bool {
-  timeline = @timeline else return @entries.is_empty()
+  timeline = @timeline else return @entries.is_empty() and @pins.is_empty()
+  @tiles(timeline) and @pins.all((id, pin) => @shows(timeline, id, pin))
+}
 
-  // Each entry has to begin where the last one ended, with none left over.
+// Whether each entry begins where the last one ended, with none left over.
+fn Schedule.tiles(self, timeline: Timeline) -> Bool {
   var minute = timeline.start_minute, visited = 0
   while minute < timeline.end_minute {
     entry = @entries.get(minute) else return false
@@ -70,4 +128,13 @@ pub fn Schedule.is_valid(self) -> Bool {
   }
 
   minute == timeline.end_minute and visited == @entries.size
+}
+
+// Whether one entry gives the pin every minute that it has in the window.
+fn Schedule.shows(self, timeline: Timeline, id: Int, pin: Pin) -> Bool {
+  start = max(pin.start_minute, timeline.start_minute)
+  end = min(pin.end_minute, timeline.end_minute)
+  if start >= end { return true }
+  entry = @entries.get(start) else return false
+  entry.kind == :pin and entry.program_id == some("{id}") and entry.end_minute == end
 }

@@ -19,3 +19,33 @@ test "a timeline with a gap or a double-booked minute can't be saved" {
   expect not with_entries([(0, 100), (40, 50)]).is_valid()
   expect not with_entries([(0, 40), (40, 40)]).is_valid()
 }
+
+const window = Span { start: 0, end: 100 }
+
+fn pin_at(start: Int, end: Int) -> Pin {
+  Pin { title: "Fix", start_minute: start, end_minute: end }
+}
+
+test "a timeline that hides any of a pin can't be saved" {
+  var saved = Schedule {}
+  saved.add_pin(1, pin_at(-5, 10), window)
+  saved.add_pin(2, pin_at(90, 110), window)
+  saved.add_pin(3, pin_at(110, 120), window)
+  saved.remerge(window, [], 0, Moment.epoch())
+  expect saved.is_valid() and saved.entries.size == 3
+
+  saved.pins[4] = each(pin_at(10, 90), pin_at(50, 60), pin_at(5, 20))
+  expect not saved.is_valid()
+}
+
+test "pins have a quota" {
+  var saved = Schedule {
+    pins: Map.of(List.filled_by(max_pins - 1, i => i), i => (i, pin_at(i, i + 1))),
+  }
+
+  saved.add_pin(max_pins, pin_at(9_000, 9_001), window)
+  expect saved.add_pin(max_pins + 1, pin_at(9_001, 9_002), window) fails error.Error {
+    status: 409,
+    ..,
+  }
+}

@@ -9,7 +9,7 @@ import server/row
 import server/tables
 import server/verbs { Verbs }
 import ./channels { Locked }
-import ./minutes { Minute, Time }
+import ./minutes { Minute, Span, Time }
 import ./schedule { EntryRow, Kind, Schedule, Timeline }
 import ./uploads
 
@@ -34,17 +34,29 @@ pub fn add_routes(edit router: http.Router<Text>) {
 fn tables_of(edit saved: Schedule, edit group: db_group.Tables) {
   group.row("timeline (channel_id)", edit saved.timeline)
   group.rows("timeline_entry (channel_id, start_minute)", edit saved.entries)
+  group.rows("pin (channel_id, id)", edit saved.pins)
 }
 
-pub fn remerge(edit tx: Tx, channel: Locked) -> Schedule {
+// The one way to write a timeline or its pins. `change` is given the window that's then merged.
+pub fn edit_and_remerge(
+  edit tx: Tx,
+  channel: Locked,
+  change: pure fn(edit Schedule, Span) fails error.Error,
+) -> Schedule {
   now = Clock.now()
-  listed = uploads.programs_in(edit tx, channel, minutes.window_at(now))
+  window = minutes.window_at(now)
+  listed = uploads.programs_in(edit tx, channel, window)
   key = db_group.key(["{channel.id}"])
   (_, saved) = db_group.update(edit tx, key, Schedule {}, tables_of, Schedule.is_valid, current => {
-    current.remerge(listed, channel.revision, now)
+    change(edit current, window)
+    current.remerge(window, listed, channel.revision, now)
   })
 
   saved
+}
+
+pub fn remerge(edit tx: Tx, channel: Locked) -> Schedule {
+  edit_and_remerge(edit tx, channel, (_, _) => {})
 }
 
 data Summary is Json { entry_count: Int, no_listing_minutes: Int }

@@ -1,0 +1,68 @@
+// Editors' manual corrections. Adding or removing one merges the channel in the same transaction.
+import error
+import json { Json }
+import sql { Row }
+import server/db { Tx }
+import server/db_group
+import server/http { Created, SignedIn }
+import server/tables
+import server/verbs { Verbs }
+import ./channels
+import ./minutes { Time }
+import ./schedule { Pin }
+import ./schedule_file { Title }
+import ./timelines
+
+type Pins {}
+Pins is tables.Shared { name = "pin" }
+
+pub fn add_routes(edit router: http.Router<Text>) {
+  router.query("GET /channels/:channel_id/pins", list_pins)
+  router.with(timelines.limits, group => {
+    group.change("POST /channels/:channel_id/pins", add_pin)
+    group.change("DELETE /channels/:channel_id/pins/:pin_id", remove_pin)
+  })
+}
+
+data PinView is Json { id: Int, title: Text, start: Time, end: Time }
+
+fn view(id: Int, pin: Pin) -> PinView {
+  PinView {
+    id,
+    title: pin.title,
+    start: Time { minute: pin.start_minute },
+    end: Time { minute: pin.end_minute },
+  }
+}
+
+data StoredPin is Row { id: Int, pin: Pin }
+data PinList is Json { items: List<PinView> }
+
+fn list_pins(_: SignedIn<Text>, edit tx: Tx, channel_id: Int) -> PinList {
+  channel = channels.find(edit tx, channel_id)
+  found = tx.all<StoredPin>(
+    "select * from {Pins.rows()} where channel_id = {channel.id} order by start_minute"
+  )
+  PinList { items: found.map(stored => view(stored.id, stored.pin)) }
+}
+
+data NewPin is Json { title: Title, start: Time, end: Time }
+
+fn add_pin(_: SignedIn<Text>, edit tx: Tx, channel_id: Int, new: NewPin) -> Created<PinView> {
+  span = minutes.between(new.start, new.end) else fail error.bad_request("end: must be after start")
+  pin = Pin { title: new.title, start_minute: span.start, end_minute: span.end }
+  channel = channels.lock(edit tx, channel_id)
+  id = db_group.next_id(edit tx, "pin (id)")
+  _ = timelines.edit_and_remerge(edit tx, channel, (current, window) => {
+    current.add_pin(id, pin, window)
+  })
+
+  Created(view(id, pin))
+}
+
+fn remove_pin(_: SignedIn<Text>, edit tx: Tx, channel_id: Int, pin_id: Int) {
+  channel = channels.lock(edit tx, channel_id)
+  _ = timelines.edit_and_remerge(edit tx, channel, (current, _) => {
+    _ = error.found(current.pins.swap_remove(pin_id))
+  })
+}
