@@ -23,3 +23,4 @@
 - A merge replaces the whole timeline, so days that have passed are no longer shown.
 - A program that a source lists twice, with the same id, title and times, is one program.
 - A pin may lie beyond the window, and shows when the window reaches it. One that ended before the window is refused, and a merge deletes those that have.
+- A nightly merge that fails is tried again for a day, and one that was missed runs when the server is back.

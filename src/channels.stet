@@ -25,6 +25,10 @@ pub fn add_routes(edit router: http.Router<Text>) {
 
 pub fn find(edit tx: Tx, id: Int) -> Channel { error.found(tx.find<Channel>(Channels.rows(), id)) }
 
+pub fn all_ids(edit tx: Tx) -> List<Int> {
+  tx.all<Int>("select id from {Channels.rows()} order by id")
+}
+
 // A channel that no other transaction can change until this one ends.
 pub check Locked { pub id: Int, pub revision: Int }
 

@@ -2,6 +2,7 @@
 import server/db
 import server/db_group
 import server/idempotency_sql
+import server/jobs_sql
 import server/members_sql
 import server/session_sql
 
@@ -87,5 +88,6 @@ pub Migrations is db.Schema {
         create index pin_by_channel on pin (channel_id, id)
         """,
     ),
+    jobs_sql.create_calls_table,
   ]
 }

@@ -13,6 +13,7 @@ import server/session_sql
 import ./channels
 import ./database
 import ./editors
+import ./nightly
 import ./pins
 import ./sources
 import ./timelines
@@ -27,6 +28,8 @@ fn add_routes(edit router: http.Router<Text>) {
   uploads.add_routes(edit router)
   timelines.add_routes(edit router)
   pins.add_routes(edit router)
+  nightly.add_work(edit router)
+  router.health("/healthz", () => true)
 }
 
 // HOSTS lists the names that the server answers to, and DATABASE_URL names the database.
