@@ -1,0 +1,44 @@
+import keys
+import server/access_test { Customer }
+import server/scenarios { anonymous }
+import ./desk { add_file, line, new_channel, new_editor, new_source, signed_in, with_server }
+
+with scenarios
+with Keys, keys.KeyChecks = desk.fake_keys()
+
+fn set_up_editor(name: Str) -> Customer {
+  (editor, admin) = (new_editor(name), signed_in("admin"))
+  channel = new_channel(editor, name)
+  source_id = new_source(editor, channel, name)
+  add_file(editor, channel, source_id, "{name}.csv", line(name, "18:00", "21:00"))
+  _ = desk.upload(editor, "{channel}/sources/{source_id}/files?replace=true", [("more.csv", "")])
+  _ = desk.evening(editor, channel)
+  _ = desk.rank(editor, channel, [source_id])
+  _ = desk.pin(editor, channel, name, "19:00", "19:10")
+
+  added = admin.post("/editors", desk.login_of("{name}-left"))
+  removed = signed_in("{name}-left")
+  expect admin.delete("/editors/{added.text_at("id")}").status() == 204
+  Customer {
+    people: [editor],
+    staff: [admin],
+    staff_only: ["/editors/*"],
+    refused: [(removed, "/channels/*"), (anonymous(), "/channels/*")],
+  }
+}
+
+// This finds each route by itself, including any that's added later. Editors share everything.
+test "no route lets in a stranger, or an editor who was removed" {
+  set_time_limit(5m)
+  access_test.run(with_server, set_up_editor, [:shared("/*")])
+}
+
+test "text that Postgres can't store is refused" {
+  with_server(() => {
+    editor = signed_in("admin")
+    channel = new_channel(editor, "One")
+    expect editor.post("/channels", desk.named("a\u{0}b")).status() == 400
+    expect editor.post("{channel}/sources", desk.named("a\u{0}b")).status() == 400
+    expect desk.pin(editor, channel, "a\u{0}b", "19:00", "19:10").status() == 400
+  })
+}
