@@ -1,3 +1,72 @@
 # Program Guide Merger
 
-An HTTP service on Postgres that merges the schedules of several sources into one timeline for each channel. SPEC.md says what it's for, and NOTES.md has its rules.
+An HTTP service on Postgres for a listings desk. Editors rank each channel's sources, upload their schedule files and pin corrections. A merge, each night or on request, makes one timeline of the next four weeks. A higher-ranked program splits a lower one, and minutes that nobody lists become "No listing". NOTES.md has the rules, and the choices made where SPEC.md is silent.
+
+## Running it
+Postgres 14 or later has to be installed. This builds the server, and runs it at http://127.0.0.1:8080 on a development database:
+
+    export ADMIN_NAME=admin ADMIN_PASSWORD='choose a long password'
+    stet run
+
+Those two settings make the first account. In production, also set `DATABASE_URL`, and `HOST`, `PORT` and `HOSTS` as needed, and put TLS in front. Several copies can share a database. Merging a channel at its quota, with the longest titles, takes about 5 seconds and 1 GB.
+
+In another terminal, on a new database:
+
+    base=http://127.0.0.1:8080
+    token=$(curl -s $base/login --json '{"name": "admin", "password": "choose a long password"}' |
+      python3 -c 'import json, sys; print(json.load(sys.stdin)["token"])')
+    api() { route=$1; shift; curl -s -w '\n' -H "Authorization: Bearer $token" "$base$route" "$@"; }
+
+    day=$(date -u +%F)
+    printf 'id,title,start,end\nf1,Film,%sT18:00:00Z,%sT21:00:00Z\n' $day $day > feed.csv
+    printf 'id,title,start,end\nm1,Match,%sT19:00:00Z,%sT20:00:00Z\n' $day $day > sports.csv
+
+    api /channels --json '{"name": "One"}'
+    api /channels/1/sources --json '{"name": "feed"}'
+    api /channels/1/sources --json '{"name": "sports"}'
+    api /channels/1/ranking -X PUT --json '{"source_ids": [2, 1]}'
+    api /channels/1/sources/1/files -F file=@feed.csv
+    api /channels/1/sources/2/files -F file=@sports.csv
+    api /channels/1/merge -X POST
+    api /channels/1/pins --json "{\"title\": \"News\", \"start\": \"${day}T20:50:00Z\", \"end\": \"${day}T21:10:00Z\"}"
+    api /channels/1/timeline
+
+That shows filler, Film, Match, the rest of Film, News, and filler again.
+
+## Routes
+All but `/login` and `/healthz` need the token. A failure is `{"error": code, "message": text}`.
+
+| Route | |
+|-|-|
+| `POST /login`, `POST /logout` | Logging in takes `name` and `password`, and returns a `token` |
+| `POST /password` | Takes `password` and `new_password`. It ends the editor's sessions, and returns a new token |
+| `GET`, `POST /editors`, `DELETE /editors/:id` | For the admin only. A new editor has a `name` and a first `password` |
+| `GET`, `POST /channels` | A channel has a `name` |
+| `GET`, `POST /channels/:id/sources`, `DELETE …/:id` | A source has a `name`. They're listed by `rank`, where 1 is the highest |
+| `PUT /channels/:id/ranking` | Takes all of the channel's `source_ids`, highest first |
+| `GET`, `POST /channels/:id/sources/:id/files`, `DELETE …/:id` | Takes a multipart form of one or more files. A file name that the source already has is refused, unless you add `?replace=true` |
+| `POST /channels/:id/merge` | Merges now, and returns `entry_count` and `no_listing_minutes` |
+| `GET /channels/:id/timeline` | All entries, or those that overlap `?from=` and `?to=` |
+| `GET`, `POST /channels/:id/pins`, `DELETE …/:id` | A pin has a `title`, `start` and `end`. Adding or removing one merges the channel at once |
+
+Channels and files are listed in pages: pass a page's `next` as `?after=`.
+
+**A schedule file** is UTF-8 CSV with the columns `id`, `title`, `start` and `end`, in any order. Other columns are ignored. Times, there and in requests, are RFC 3339 on a whole minute, with any offset, and an end isn't part of its program.
+
+**A timeline's entry** has `start`, `end`, `title` and `kind`, which is `feed`, `pin` or `no_listing`. A feed's entry names the `source` that won it. The pieces of one program share its `program_id`, `program_start` and `program_end`. A change to sources, ranks or files shows at the next merge, and until then the timeline says `is_stale`.
+
+**Limits.** An upload can be 20 MiB, a title 200 characters, and a name or a program's id 100. A channel can have 100 sources, 5,000 pins, and 100,000 listings that end after its window starts.
+
+## What's proved, checked and tested
+**Proved of the merge** (src/merge.stet), for any window and any programs and pins that it's given:
+- Every minute of the window is in exactly one entry, and no entry reaches outside it.
+- No minute goes to a lower-ranked source when a higher-ranked one covers it, to a feed when a pin covers it, or to filler when anything covers it.
+- Each piece has the title and identity of one of those programs, and lies inside its start and end.
+- A program's pieces add up to exactly the minutes that it covers and no other program beats it for.
+- The same programs in any order give the same timeline.
+
+**Proved of pins** (src/schedule.stet): a pin that's accepted shares no minute with the channel's others, and a merge never deletes or alters a pin that ends after the window's start.
+
+**Checked at every save:** the stored entries cover the window with no gap or overlap, each pin has all of its minutes in the window, and each piece lies inside its program. Otherwise nothing is saved.
+
+**Only tested:** reading files and times, choosing the window, fetching a channel's programs with their ranks, turning entries into rows and replies, sign-in, editors acting at the same time, crashes during a change, and the nightly job with its retries. test/largest.py runs a channel at its quota of listings through the built program.
