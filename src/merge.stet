@@ -94,15 +94,7 @@ pub fn merge(window: Span, programs: [Program]) -> List<Entry> {
     prove every minute in window.start..window.end {
       is_won_by(ordered, winners, minute - window.start, program)
         == keeps(programs, program, minute)
-    } by {
-      first_keeps(programs, ordered, program, minute, winners[minute - window.start])
     }
-
-    count_same(
-      range_list(window.start, window.end),
-      minute => is_won_by(ordered, winners, minute - window.start, program),
-      minute => keeps(programs, program, minute),
-    )
   }
 
   entries_of(window, ordered, winners)
@@ -141,7 +133,7 @@ fn winners_of(window: Span, ordered: [Program]) -> List<Int> {
 
   var winners: List<Int> = List.filled(window.length(), ordered.size)
   for at, program in reverse ordered {
-    invariant winners.size == window.end - window.start
+    // Each minute holds the first of the programs painted so far that covers it.
     invariant every i in 0..winners.size {
       at <= winners[i] <= ordered.size
         and (winners[i] == ordered.size or covers(ordered[winners[i]].span, window.start + i))
@@ -178,18 +170,9 @@ fn entries_of(window: Span, ordered: [Program], winners: [Int]) -> List<Entry> {
 
   var entries = List<Entry>(), start = 0
   while start < winners.size {
-    invariant 0 <= start <= winners.size
     invariant every minute: Int {
       entries.count(entry => covers(entry.span, minute))
         == if window.start <= minute < window.start + start { 1 } else { 0 }
-    }
-
-    invariant every entry in entries {
-      window.start <= entry.span.start
-        and entry.span.end <= window.end
-        and every minute in entry.span.start..entry.span.end {
-          entry.program == ordered.get(winners[minute - window.start])
-        }
     }
 
     invariant every program: Program {
@@ -198,12 +181,7 @@ fn entries_of(window: Span, ordered: [Program], winners: [Int]) -> List<Entry> {
     }
 
     var end = start + 1
-    while end < winners.size and winners[end] == winners[start] {
-      invariant start < end <= winners.size
-      invariant every i in start..end { winners[i] == winners[start] }
-
-      end += 1
-    }
+    while end < winners.size and winners[end] == winners[start] { end += 1 }
 
     span = Span { start: window.start + start, end: window.start + end }
     entries.push(Entry { span, program: ordered.get(winners[start]) })

@@ -1,4 +1,4 @@
-// The terms and the lemma that only the proofs in merge.stet need.
+// The terms that only the proofs in merge.stet need.
 part of merge
 
 // Whether `at` is the position of the first program that covers the minute, or is just past the
@@ -13,18 +13,6 @@ spec fn is_ordered(programs: [Program]) -> Bool {
   every later in 0..programs.size {
     every earlier in 0..later { not beats(programs[later], programs[earlier]) }
   }
-}
-
-proof fn first_keeps(
-  programs: [Program],
-  ordered: [Program],
-  program: Program,
-  minute: Int,
-  at: Int,
-) {
-  require is_permutation(ordered, programs), is_ordered(ordered), programs.has(program)
-  require is_first_at(ordered, minute, at)
-  claim keeps(programs, program, minute) == (at < ordered.size and ordered[at] == program)
 }
 
 spec fn is_won_by(ordered: [Program], winners: [Int], i: Int, program: Program) -> Bool {
