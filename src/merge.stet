@@ -97,7 +97,17 @@ pub fn merge(window: Span, programs: [Program]) -> List<Entry> {
     }
   }
 
-  entries_of(window, ordered, winners)
+  entries = entries_of(window, ordered, winners)
+
+  // An entry's program won its first and last minutes, so it covers both.
+  prove every entry in entries {
+    is_first_at(ordered, entry.span.start, winners[entry.span.start - window.start])
+      and is_first_at(ordered, entry.span.end - 1, winners[entry.span.end - 1 - window.start])
+      and entry.program == ordered.get(winners[entry.span.start - window.start])
+      and entry.program == ordered.get(winners[entry.span.end - 1 - window.start])
+  }
+
+  entries
 }
 
 // The order that programs were uploaded in makes no difference.
