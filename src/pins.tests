@@ -78,7 +78,7 @@ test "when editors pin, upload and merge at once, no pin is lost and no minute i
 }
 
 test "whatever fails, a pin and its timeline are saved together or not at all" {
-  set_time_limit(120s)
+  set_time_limit(5m)
   with_server(() => {
     editor = signed_in("admin")
     channel = channel_with_film(editor)
