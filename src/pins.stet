@@ -62,7 +62,5 @@ fn add_pin(_: SignedIn<Text>, edit tx: Tx, channel_id: Int, new: NewPin) -> Crea
 
 fn remove_pin(_: SignedIn<Text>, edit tx: Tx, channel_id: Int, pin_id: Int) {
   channel = channels.lock(edit tx, channel_id)
-  _ = timelines.edit_and_remerge(edit tx, channel, (current, _) => {
-    _ = error.found(current.pins.swap_remove(pin_id))
-  })
+  _ = timelines.edit_and_remerge(edit tx, channel, (current, _) => current.remove_pin(pin_id))
 }

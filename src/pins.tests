@@ -42,6 +42,23 @@ test "a pin shows at once, outlasts merges, and gives its minutes back when it's
   })
 }
 
+test "removing a pin leaves the others, on its channel and on the rest" {
+  with_server(() => {
+    editor = signed_in("admin")
+    (channel, other) = (new_channel(editor, "One"), new_channel(editor, "Two"))
+    expect pin(editor, channel, "First", "18:00", "19:00").status() == 201
+    id = pin(editor, channel, "Second", "19:00", "20:00").int_at("id")
+    expect pin(editor, channel, "Third", "20:00", "21:00").status() == 201
+    expect pin(editor, other, "Second", "19:00", "20:00").status() == 201
+
+    expect editor.delete("{channel}/pins/{id}").status() == 204
+    expect editor.get("{channel}/pins").int_at("items.size") == 2
+    expect evening(editor, channel)
+      == "18:00 First (pin), 19:00 No listing, 20:00 Third (pin), 21:00 No listing"
+    expect evening(editor, other) == "00:00 No listing, 19:00 Second (pin), 20:00 No listing"
+  })
+}
+
 test "pins may touch but not overlap, and can't be empty or past" {
   with_server(() => {
     editor = signed_in("admin")

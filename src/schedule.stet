@@ -40,6 +40,10 @@ pub data Schedule {
   pins: Map<Int, Pin> = Map(),
 }
 
+spec fn are_apart(a: Pin, b: Pin) -> Bool {
+  a.end_minute <= b.start_minute or b.end_minute <= a.start_minute
+}
+
 pub fn Schedule.add_pin(edit self, id: Int, pin: Pin, window: Span) {
   require not @pins.has(id)
 
@@ -51,6 +55,16 @@ pub fn Schedule.add_pin(edit self, id: Int, pin: Pin, window: Span) {
       }
     }
   }
+
+  // A pin is accepted if it isn't past, shares no minute with another, and is within the quota.
+  claim succeeds
+    == (pin.end_minute > window.start
+      and (old @pins).size < 5_000
+      and every _, other in old @pins { are_apart(pin, other) })
+
+  // It's kept as it was given, and the others are left alone.
+  claim if succeeds { @pins.get(id) == some(pin) } else { identical(self, old self) }
+  claim every other: Int { other == id or @pins.get(other) == (old @pins).get(other) }
 
   if pin.end_minute <= window.start {
     fail error.bad_request("end: must be after the window's start")
@@ -67,6 +81,15 @@ pub fn Schedule.add_pin(edit self, id: Int, pin: Pin, window: Span) {
   }
 
   @pins[id] = pin
+}
+
+pub fn Schedule.remove_pin(edit self, id: Int) {
+  // Any pin can be removed, and the others are left alone.
+  claim succeeds == (old @pins).has(id)
+  claim not @pins.has(id)
+  claim every other: Int { other == id or @pins.get(other) == (old @pins).get(other) }
+
+  _ = error.found(@pins.swap_remove(id))
 }
 
 pub fn Schedule.remerge(
