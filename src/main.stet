@@ -7,6 +7,7 @@ import system
 import server/account
 import server/config
 import server/db { Db }
+import server/db_group
 import server/http
 import server/session
 import server/session_sql
@@ -18,6 +19,26 @@ import ./pins
 import ./sources
 import ./timelines
 import ./uploads
+
+// Only these write to the app's tables, and only the first to a timeline or its pins.
+claim never uses Db.write except [
+  timelines.edit_and_remerge,
+  channels.add_channel,
+  sources.add_source,
+  sources.remove_source,
+  sources.set_ranking,
+  uploads.upload,
+  uploads.remove_file,
+]
+
+claim never uses db_group.update except [timelines.edit_and_remerge]
+
+// Each of these claims which change it makes, so only a request to remove a pin can remove it.
+claim never uses timelines.edit_and_remerge except [
+  pins.add_pin,
+  pins.remove_pin,
+  timelines.remerge,
+]
 
 fn add_routes(edit router: http.Router<Text>) {
   // Whatever a route adds has a name or a time of its own, so a repeated request is refused.

@@ -49,18 +49,26 @@ fn list_pins(_: SignedIn<Text>, edit tx: Tx, channel_id: Int) -> PinList {
 data NewPin is Json { title: Title, start: Time, end: Time }
 
 fn add_pin(_: SignedIn<Text>, edit tx: Tx, channel_id: Int, new: NewPin) -> Created<PinView> {
+  // It adds the pin that was asked for.
+  claim before timelines.edit_and_remerge(_, _, change) {
+    change is some(:add(_, added))
+      and added.title == new.title
+      and added.start_minute == new.start.minute
+      and added.end_minute == new.end.minute
+  }
+
   span = minutes.between(new.start, new.end) else fail error.bad_request("end: must be after start")
   pin = Pin { title: new.title, start_minute: span.start, end_minute: span.end }
   channel = channels.lock(edit tx, channel_id)
   id = db_group.next_id(edit tx, "pin (id)")
-  _ = timelines.edit_and_remerge(edit tx, channel, (current, window) => {
-    current.add_pin(id, pin, window)
-  })
-
+  _ = timelines.edit_and_remerge(edit tx, channel, :add(id, pin))
   Created(view(id, pin))
 }
 
 fn remove_pin(_: SignedIn<Text>, edit tx: Tx, channel_id: Int, pin_id: Int) {
+  // It removes the pin that was asked for, and no other.
+  claim before timelines.edit_and_remerge(_, _, change) { change == some(:remove(pin_id)) }
+
   channel = channels.lock(edit tx, channel_id)
-  _ = timelines.edit_and_remerge(edit tx, channel, (current, _) => current.remove_pin(pin_id))
+  _ = timelines.edit_and_remerge(edit tx, channel, :remove(pin_id))
 }

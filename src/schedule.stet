@@ -40,11 +40,58 @@ pub data Schedule {
   pins: Map<Int, Pin> = Map(),
 }
 
+// What an editor can do to a channel's pins.
+pub type PinChange = add(id: Int, pin: Pin) | remove(id: Int)
+
+// Makes the change, if there is one, and merges the window. Every write goes through this.
+pub fn Schedule.update(
+  edit self,
+  change: PinChange?,
+  window: Span,
+  take listed: List<Program>,
+  revision: Int,
+  now: Moment,
+) {
+  // A pin stays as it is until its day has passed, or an editor removes that very pin.
+  claim every id, pin in old @pins {
+    if pin.end_minute > window.start and change != some(:remove(id)) { @pins.get(id) == some(pin) }
+  }
+
+  // A new pin is kept, a removed one is gone, and no other appears.
+  claim if succeeds and change is some(:add(id, pin)) { @pins.get(id) == some(pin) }
+  claim if change is some(:remove(id)) { not @pins.has(id) }
+  claim every id, pin in @pins {
+    (old @pins).get(id) == some(pin) or change == some(:add(id, pin))
+  }
+
+  // Only a faulty change is refused.
+  claim succeeds == match change {
+    some(:add(_, pin)) => has_room_for(old @pins, pin, window)
+    some(:remove(id)) => (old @pins).has(id)
+    none => true
+  }
+
+  match change {
+    some(:add(id, pin)) => @add_pin(id, pin, window)
+    some(:remove(id)) => @remove_pin(id)
+    none => {}
+  }
+
+  @remerge(window, listed, revision, now)
+}
+
+// Whether the pin isn't past, shares no minute with another, and is within the quota.
+spec fn has_room_for(pins: Map<Int, Pin>, pin: Pin, window: Span) -> Bool {
+  pin.end_minute > window.start
+    and pins.size < 5_000
+    and every _, other in pins { are_apart(pin, other) }
+}
+
 spec fn are_apart(a: Pin, b: Pin) -> Bool {
   a.end_minute <= b.start_minute or b.end_minute <= a.start_minute
 }
 
-pub fn Schedule.add_pin(edit self, id: Int, pin: Pin, window: Span) {
+fn Schedule.add_pin(edit self, id: Int, pin: Pin, window: Span) {
   require not @pins.has(id)
 
   // No minute is pinned twice.
@@ -56,13 +103,8 @@ pub fn Schedule.add_pin(edit self, id: Int, pin: Pin, window: Span) {
     }
   }
 
-  // A pin is accepted if it isn't past, shares no minute with another, and is within the quota.
-  claim succeeds
-    == (pin.end_minute > window.start
-      and (old @pins).size < 5_000
-      and every _, other in old @pins { are_apart(pin, other) })
-
-  // It's kept as it was given, and the others are left alone.
+  // A valid pin is accepted and kept as it was given, and the others are left alone.
+  claim succeeds == has_room_for(old @pins, pin, window)
   claim if succeeds { @pins.get(id) == some(pin) } else { identical(self, old self) }
   claim every other: Int { other == id or @pins.get(other) == (old @pins).get(other) }
 
@@ -83,7 +125,7 @@ pub fn Schedule.add_pin(edit self, id: Int, pin: Pin, window: Span) {
   @pins[id] = pin
 }
 
-pub fn Schedule.remove_pin(edit self, id: Int) {
+fn Schedule.remove_pin(edit self, id: Int) {
   // Any pin can be removed, and the others are left alone.
   claim succeeds == (old @pins).has(id)
   claim not @pins.has(id)
@@ -92,7 +134,7 @@ pub fn Schedule.remove_pin(edit self, id: Int) {
   _ = error.found(@pins.swap_remove(id))
 }
 
-pub fn Schedule.remerge(
+fn Schedule.remerge(
   edit self,
   window: Span,
   take listed: List<Program>,

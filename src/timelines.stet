@@ -9,8 +9,8 @@ import server/row
 import server/tables
 import server/verbs { Verbs }
 import ./channels { Locked }
-import ./minutes { Minute, Span, Time }
-import ./schedule { EntryRow, Kind, Schedule, Timeline }
+import ./minutes { Minute, Time }
+import ./schedule { EntryRow, Kind, PinChange, Schedule, Timeline }
 import ./uploads
 
 // For a route that merges, or that reads a whole timeline. They allow for a channel at its quota.
@@ -37,26 +37,32 @@ fn tables_of(edit saved: Schedule, edit group: db_group.Tables) {
   group.rows("pin (channel_id, id)", edit saved.pins)
 }
 
-// The one way to write a timeline or its pins. `change` is given the window that's then merged.
-pub fn edit_and_remerge(
-  edit tx: Tx,
-  channel: Locked,
-  change: pure fn(edit Schedule, Span) fails error.Error,
-) -> Schedule {
+// The one way to write a timeline or its pins.
+pub fn edit_and_remerge(edit tx: Tx, channel: Locked, change: PinChange?) -> Schedule {
+  // It makes the change that it was given, and merges all that it fetched for today's window.
+  claim before Schedule.update(_, made, span, programs, _, moment) {
+    made == change
+      and span == minutes.window_at(moment)
+      and any uploads.programs_in(_, of_channel, in_span) returned fetched {
+        of_channel.id == channel.id and in_span == span and fetched == programs
+      }
+  }
+
   now = Clock.now()
   window = minutes.window_at(now)
   listed = uploads.programs_in(edit tx, channel, window)
   key = db_group.key(["{channel.id}"])
   (_, saved) = db_group.update(edit tx, key, Schedule {}, tables_of, Schedule.is_valid, current => {
-    change(edit current, window)
-    current.remerge(window, listed, channel.revision, now)
+    current.update(change, window, listed, channel.revision, now)
   })
 
   saved
 }
 
 pub fn remerge(edit tx: Tx, channel: Locked) -> Schedule {
-  edit_and_remerge(edit tx, channel, (_, _) => {})
+  claim before edit_and_remerge(_, _, change) { change is none }
+
+  edit_and_remerge(edit tx, channel, none)
 }
 
 data Summary is Json { entry_count: Int, no_listing_minutes: Int }
