@@ -50,6 +50,12 @@ pub spec fn total_of_pieces(entries: [Entry], program: Program) -> Int {
   })
 }
 
+pub spec fn is_in_order_of_time(entries: [Entry]) -> Bool {
+  every later in 0..entries.size {
+    every earlier in 0..later { entries[earlier].span.end <= entries[later].span.start }
+  }
+}
+
 // ## Merging
 
 // Returns the timeline of the window, in order of time.
@@ -58,6 +64,8 @@ pub fn merge(window: Span, programs: [Program]) -> List<Entry> {
   claim every minute: Int {
     result.count(entry => covers(entry.span, minute)) == if covers(window, minute) { 1 } else { 0 }
   }
+
+  claim is_in_order_of_time(result)
 
   // A program that covers a minute never loses it to filler, or to a source that it outranks.
   claim every entry in result {
@@ -165,6 +173,7 @@ fn entries_of(window: Span, ordered: [Program], winners: [Int]) -> List<Entry> {
     result.count(entry => covers(entry.span, minute)) == if covers(window, minute) { 1 } else { 0 }
   }
 
+  claim is_in_order_of_time(result)
   claim every entry in result {
     window.start <= entry.span.start
       and entry.span.end <= window.end

@@ -5,6 +5,8 @@ import sql { Row }
 import ./merge { Entry, Program }
 import ./minutes { Minute, Span }
 
+part schedule_rows
+
 // `revision` is the channel's, when its sources were read.
 pub data Timeline is Row {
   start_minute: Minute,
@@ -64,12 +66,18 @@ pub fn Schedule.update(
     (old @pins).get(id) == some(pin) or change == some(:add(id, pin))
   }
 
+  // No minute is pinned twice.
+  claim if are_all_apart(old @pins) { are_all_apart(@pins) }
+
   // Only a faulty change is refused.
   claim succeeds == match change {
     some(:add(_, pin)) => has_room_for(old @pins, pin, window)
     some(:remove(id)) => (old @pins).has(id)
     none => true
   }
+
+  // The timeline is the merge of what's listed and of the pins that are left.
+  claim if succeeds { @is_merge_of(window, old listed) }
 
   match change {
     some(:add(id, pin)) => @add_pin(id, pin, window)
@@ -85,6 +93,12 @@ spec fn has_room_for(pins: Map<Int, Pin>, pin: Pin, window: Span) -> Bool {
   pin.end_minute > window.start
     and pins.size < 5_000
     and every _, other in pins { are_apart(pin, other) }
+}
+
+spec fn are_all_apart(pins: Map<Int, Pin>) -> Bool {
+  every id, pin in pins {
+    every other_id, other in pins { id == other_id or are_apart(pin, other) }
+  }
 }
 
 spec fn are_apart(a: Pin, b: Pin) -> Bool {
@@ -146,13 +160,10 @@ fn Schedule.remerge(
     if pin.end_minute > window.start { @pins.get(id) == some(pin) }
   }
 
-  @pins.retain((_, pin) => pin.end_minute > window.start)
-  for id, pin in @pins {
-    span = Span { start: pin.start_minute, end: pin.end_minute }
-    listed.push(Program { origin: :pin, id: "{id}", title: pin.title, span })
-  }
+  claim @is_merge_of(window, old listed)
 
-  @entries = Map.of(merge.merge(window, listed), entry => (Int(entry.span.start), row_of(entry)))
+  @pins.retain((_, pin) => pin.end_minute > window.start)
+  @entries = merged_rows(window, listed, @pins)
   @timeline = Timeline {
     start_minute: window.start,
     end_minute: window.end,
@@ -161,19 +172,11 @@ fn Schedule.remerge(
   }
 }
 
-fn row_of(entry: Entry) -> EntryRow {
-  end_minute = entry.span.end
-  program = entry.program
-    else return EntryRow { end_minute, kind: :no_listing, title: "No listing" }
-  EntryRow {
-    end_minute,
-    kind: if program.origin is :pin { :pin } else { :feed },
-    title: program.title,
-    source: if program.origin is :feed(_, source) { some(source) } else { none },
-    program_id: program.id,
-    program_start_minute: program.span.start,
-    program_end_minute: program.span.end,
-  }
+spec fn Schedule.is_merge_of(self, window: Span, listed: List<Program>) -> Bool {
+  @timeline is some(timeline)
+    and timeline.start_minute == window.start
+    and timeline.end_minute == window.end
+    and identical(@entries, merged_rows(window, listed, @pins))
 }
 
 // A change that leaves this false isn't saved.

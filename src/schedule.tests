@@ -49,3 +49,35 @@ test "pins have a quota" {
     ..,
   }
 }
+
+// Few minutes, so that things often overlap, touch and cross the window's edges.
+type FewMinutes = Int where 0 <= it <= 12
+type FewIds = Int where 0 <= it <= 3
+data Slot { start: FewMinutes, extra_length: FewIds }
+type Step = add(Slot) | remove(FewIds) | list(Slot) | next_day
+
+test "the check at every save refuses nothing that `update` leaves" (steps: List<Step>) {
+  var saved = Schedule {}, listed = List<Program>(), today = 2
+  for id, step in steps {
+    var change: PinChange? = none
+    match step {
+      :add(slot) => change = :add(id, pin_at(slot.start, slot.start + 1 + slot.extra_length))
+      :remove(which) => change = :remove(saved.pins.keys().get(which) else id)
+      :list(slot) => {
+        span = Span { start: slot.start, end: slot.start + 1 + slot.extra_length }
+        listed.push(Program { origin: :feed(1, "feed"), id: "{id}", title: "Fix", span })
+      }
+      :next_day => today += 1
+    }
+
+    // The claims say just when a change is refused.
+    saved.update(
+      change,
+      Span { start: today, end: today + 8 },
+      listed,
+      0,
+      Moment.epoch(),
+    ) catch _ {}
+    expect saved.is_valid()
+  }
+}
