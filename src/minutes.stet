@@ -15,6 +15,13 @@ const window_days = 28
 
 // The minutes that a merge covers, from the last midnight in UTC.
 pub fn window_at(now: Moment) -> Span {
+  claim result.end - result.start == 40_320 and result.start % 1_440 == 0
+
+  // Today is its first day, in any year that a Minute can be in.
+  claim if Minute.of(now.seconds().floor_div(60)) is some(minute) {
+    result.start <= minute < result.start + 1_440
+  }
+
   start = time.date(now).day_number() * minutes_per_day
   Span { start, end: start + window_days * minutes_per_day }
 }

@@ -50,6 +50,24 @@ test "a merge splits a program around a higher source, and follows a new ranking
   })
 }
 
+test "each of several sources beats all those below it, whatever else favors them" {
+  with_server(() => {
+    editor = signed_in("admin")
+    channel = new_channel(editor, "One")
+
+    // A lower source's program starts later, which would win it a tie in rank.
+    for rank in 1..=5 {
+      source = new_source(editor, channel, "rank {rank}")
+      add_file(editor, channel, source, "a.csv", line("Film", "18:0{rank}", "19:0{rank}"))
+    }
+
+    _ = editor.post("{channel}/merge", "")
+    expect evening(editor, channel)
+      == "00:00 No listing, 18:01 Film (rank 1), 19:01 Film (rank 2), 19:02 Film (rank 3), "
+        + "19:03 Film (rank 4), 19:04 Film (rank 5), 19:05 No listing"
+  })
+}
+
 test "programs that cross the window's edges are cut there" {
   with_server(() => {
     editor = signed_in("admin")

@@ -13,7 +13,7 @@ import ./channels { Locked, Name }
 import ./merge { Program }
 import ./minutes { Minute, Span }
 import ./schedule_file { Listing }
-import ./sources
+import ./sources { Source }
 
 // This bounds the work of a merge, so listings that ended before the window don't count.
 const max_upcoming_listings = 100_000
@@ -47,20 +47,78 @@ pub fn add_routes(edit router: http.Router<Text>) {
 
 // Returns the programs of all the channel's sources that have a minute in the window.
 pub fn programs_in(edit tx: Tx, channel: Locked, window: Span) -> List<Program> {
-  var programs = List<Program>()
-  for source in sources.of_channel(edit tx, channel.id) {
-    listings = tx.all<ListingRow>("""
-      select listing.* from {Listings.rows()} join {Files.rows()} on schedule_file.id = file_id
-      where source_id = {source.id} and end_minute > {window.start} and start_minute < {window.end}
-      """)
-    for listing in take listings {
-      programs.push(Program {
-        origin: :feed(source.rank, source.name),
-        id: listing.program_id,
-        title: listing.title,
-        span: Span { start: listing.start_minute, end: listing.end_minute },
-      })
+  // Each of the channel's sources is asked for its listings in the window, and no other source is.
+  claim before listings_in(_, source, _) {
+    any sources.of_channel(_, channel_id) returned ranked {
+      channel_id == channel.id and ranked.has(source)
     }
+  }
+
+  claim if succeeds {
+    any sources.of_channel(_, channel_id) returned ranked {
+      channel_id == channel.id
+        and every source in ranked { listings_in(_, source, window) returned _ }
+    }
+  }
+
+  // Every listing that's found becomes a program with its own source's rank.
+  claim if succeeds {
+    every listings_in(_, source, _) returned listings {
+      every listing in listings {
+        any program in result { is_listed_as(program, source, listing) }
+      }
+    }
+  }
+
+  // There are no other programs.
+  claim if succeeds {
+    every program in result {
+      any listings_in(_, source, _) returned listings {
+        any listing in listings { is_listed_as(program, source, listing) }
+      }
+    }
+  }
+
+  var programs = List<Program>()
+  by_rank = sources.of_channel(edit tx, channel.id)
+  for done, source in by_rank {
+    invariant every earlier in by_rank[..done] { listings_in(_, earlier, window) returned _ }
+
+    programs.append(programs_of(source, listings_in(edit tx, source, window)))
+  }
+
+  programs
+}
+
+spec fn is_listed_as(program: Program, source: Source, listing: ListingRow) -> Bool {
+  program.origin is :feed(rank, name)
+    and rank == source.rank
+    and name == source.name
+    and program.id == listing.program_id
+    and program.title == listing.title
+    and program.span.start == listing.start_minute
+    and program.span.end == listing.end_minute
+}
+
+fn listings_in(edit tx: Tx, source: Source, window: Span) -> List<ListingRow> {
+  tx.all<ListingRow>("""
+    select listing.* from {Listings.rows()} join {Files.rows()} on schedule_file.id = file_id
+    where source_id = {source.id} and end_minute > {window.start} and start_minute < {window.end}
+    """)
+}
+
+fn programs_of(source: Source, take listings: List<ListingRow>) -> List<Program> {
+  claim result.size == (old listings).size
+  claim every at, listing in old listings { is_listed_as(result[at], source, listing) }
+
+  var programs = List<Program>()
+  for listing in take listings {
+    programs.push(Program {
+      origin: :feed(source.rank, source.name),
+      id: listing.program_id,
+      title: listing.title,
+      span: Span { start: listing.start_minute, end: listing.end_minute },
+    })
   }
 
   programs
