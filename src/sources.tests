@@ -29,6 +29,20 @@ test "a new source comes last, and editors reorder and remove sources" {
   })
 }
 
+test "ranking or removing a source leaves other channels' ranks alone" {
+  with_server(() => {
+    editor = signed_in("admin")
+    (channel, other) = (new_channel(editor, "One"), new_channel(editor, "Two"))
+    (feed, sports) = (new_source(editor, channel, "feed"), new_source(editor, channel, "sports"))
+    for name in ["feed", "region", "sports"] { _ = new_source(editor, other, name) }
+
+    expect rank(editor, channel, [sports, feed]).status() == 200
+    expect editor.delete("{channel}/sources/{sports}").status() == 204
+    expect ranking_of(editor, channel) == "1 feed"
+    expect ranking_of(editor, other) == "1 feed, 2 region, 3 sports"
+  })
+}
+
 test "a ranking has to list exactly the channel's own sources" {
   with_server(() => {
     editor = signed_in("admin")

@@ -1,7 +1,7 @@
 import keys
 import server/scenarios
 import server/test_db
-import ./desk { line, new_channel, new_source, signed_in, with_server }
+import ./desk { evening, line, new_channel, new_source, signed_in, with_server }
 
 with scenarios
 with Keys, keys.KeyChecks = desk.fake_keys()
@@ -24,6 +24,25 @@ test "files are uploaded, replaced only on request, and removed" {
     expect editor.delete("{files}/{replaced.int_at("items.0.id")}").status() == 204
     expect editor.get(files).int_at("items.size") == 1
     expect test_db.rows("select title from listing") == [[some("News")]]
+  })
+}
+
+test "replacing a file leaves those of the same name in other sources and channels" {
+  with_server(() => {
+    editor = signed_in("admin")
+    (channel, other) = (new_channel(editor, "One"), new_channel(editor, "Two"))
+    (feed, sports) = (new_source(editor, channel, "feed"), new_source(editor, channel, "sports"))
+    foreign = new_source(editor, other, "feed")
+    desk.add_file(editor, channel, feed, "a.csv", line("News", "18:00", "19:00"))
+    desk.add_file(editor, channel, sports, "a.csv", line("Match", "19:00", "20:00"))
+    desk.add_file(editor, other, foreign, "a.csv", line("Quiz", "18:00", "19:00"))
+
+    path = "{channel}/sources/{feed}/files?replace=true"
+    expect desk.upload(editor, path, [("a.csv", line("Film", "18:00", "18:30"))]).status() == 201
+    for merged in [channel, other] { expect editor.post("{merged}/merge", "").status() == 200 }
+    expect evening(editor, channel)
+      == "18:00 Film (feed), 18:30 No listing, 19:00 Match (sports), 20:00 No listing"
+    expect evening(editor, other) == "18:00 Quiz (feed), 19:00 No listing"
   })
 }
 
