@@ -1,5 +1,6 @@
 import keys
-import server/scenarios
+import tasks
+import server/scenarios { TestClient }
 import server/test_db
 import ./desk { evening, line, new_channel, new_source, signed_in, with_server }
 
@@ -81,5 +82,79 @@ test "a file is reached only through its own channel and source" {
     expect editor.get("{other}/sources/{feed}/files").status() == 404
     expect editor.delete("{other}/sources/{feed}/files/{id}").status() == 404
     expect editor.delete("{channel}/sources/{sports}/files/{id}").status() == 404
+  })
+}
+
+// The first source's files, each with its count of listings.
+fn file_list(editor: TestClient, channel: Str) -> Text {
+  listed = editor.get("{channel}/sources/1/files")
+  List
+    .filled_by(listed.int_at("items.size"), i => {
+      "{listed.text_at("items.{i}.name")} has {listed.int_at("items.{i}.listing_count")}"
+    })
+    .join(", ")
+}
+
+fn channel_with_two_files(editor: TestClient) -> Text {
+  channel = new_channel(editor, "One")
+  files = "{channel}/sources/{new_source(editor, channel, "feed")}/files"
+  (news, film) = (line("News", "18:00", "19:00"), line("Film", "19:00", "21:00"))
+  expect desk.upload(editor, files, [("a.csv", news), ("b.csv", film)]).status() == 201
+  expect editor.post("{channel}/merge", "").status() == 200
+  channel
+}
+
+test "whatever fails, an upload that replaces files is saved whole or not at all" {
+  set_time_limit(5m)
+  with_server(() => {
+    editor = signed_in("admin")
+    channel = channel_with_two_files(editor)
+    quiz_and_talk = line("Quiz", "18:00", "18:30") + line("Talk", "18:30", "19:00")
+    reply = simulate(() => desk.upload(editor, "{channel}/sources/1/files?replace=true", [
+      ("a.csv", quiz_and_talk),
+      ("b.csv", line("Match", "19:00", "20:00")),
+    ]))
+
+    // The mark of staleness is saved with the files.
+    is_saved = editor.get("{channel}/timeline").json_at("is_stale") == "true"
+    expect is_saved or reply.end is not :status(201)
+    expect not is_saved or reply.end is not :status(400..=499)
+    expect editor.post("{channel}/merge", "").status() == 200
+    if is_saved {
+      expect file_list(editor, channel) == "a.csv has 2, b.csv has 1"
+      expect evening(editor, channel)
+        == "18:00 Quiz (feed), 18:30 Talk (feed), 19:00 Match (feed), 20:00 No listing"
+    } else {
+      expect file_list(editor, channel) == "a.csv has 1, b.csv has 1"
+      expect evening(editor, channel) == "18:00 News (feed), 19:00 Film (feed), 21:00 No listing"
+    }
+  })
+}
+
+test "when editors replace the same files at once, no merge mixes their uploads" {
+  with_server(() => {
+    editor = signed_in("admin")
+    channel = channel_with_two_files(editor)
+    path = "{channel}/sources/1/files?replace=true"
+    (quiz, talk) = (line("Quiz", "18:00", "19:00"), line("Talk", "18:00", "19:00"))
+    (game, play) = (line("Game", "19:00", "20:00"), line("Play", "19:00", "22:00"))
+    statuses = simulate(only: [], () => tasks.map_index(3, i => match i {
+      0 => desk.upload(editor, path, [("a.csv", quiz), ("b.csv", game)]).status()
+      1 => desk.upload(editor, path, [("b.csv", play), ("a.csv", talk)]).status()
+      else => editor.post("{channel}/merge", "").status()
+    }))
+
+    expect statuses == [201, 201, 200]
+    uploaded: List<Text> = [
+      "18:00 Quiz (feed), 19:00 Game (feed), 20:00 No listing",
+      "18:00 Talk (feed), 19:00 Play (feed), 22:00 No listing",
+    ]
+    raced = evening(editor, channel)
+    expect uploaded.has(raced) or raced == "18:00 News (feed), 19:00 Film (feed), 21:00 No listing"
+
+    is_stale = editor.get("{channel}/timeline").json_at("is_stale") == "true"
+    _ = editor.post("{channel}/merge", "")
+    expect uploaded.has(evening(editor, channel))
+    expect is_stale == (evening(editor, channel) != raced)
   })
 }
