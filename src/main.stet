@@ -41,6 +41,13 @@ claim never uses timelines.edit_and_remerge except [
 ]
 
 fn add_routes(edit router: http.Router<Text>) {
+  // Every route but these two needs a signed-in editor.
+  claim before http.Router.adds(_, route, _) {
+    route.entry is :credential | :staff
+      or route.text == "POST /login"
+      or route.text == "GET /healthz"
+  }
+
   // Whatever a route adds has a name or a time of its own, so a repeated request is refused.
   router.ignore_idempotency_keys()
   editors.add_routes(edit router)
