@@ -33,10 +33,11 @@ type Action =
   | add_pin(Sketch)
   | remove_pin(pin: Pick)
   | merge
+  | restart
+  | next_day
 
-type Desk = one | two
-type Step = act(Desk, Action) | restart | next_day
-type Steps = List<Step> where it.size <= 24
+data Step { is_on_second: Bool, action: Action }
+type Steps = List<Step> where it.size <= 16
 
 // ## The model
 
@@ -152,6 +153,7 @@ fn Channel.act(edit self, editor: TestClient, action: Action, today: Int) {
       @merge(today)
       expect editor.post("{@path}/merge", "").int_at("entry_count") == @timeline.entries.size
     }
+    :restart | :next_day => panic("it isn't done to one channel")
   }
 }
 
@@ -225,12 +227,13 @@ fn Channel.expect_same(self, editor: TestClient) {
 
 // A channel begins with pins and with sources that disagree, so that even a short run has
 // something to spoil. Both channels use the same names.
-fn busy_channel(editor: TestClient, name: Str) -> Channel {
+fn busy_channel(editor: TestClient, name: Str, drawn: [Sketch; 6]) -> Channel {
   var channel = Channel { path: new_channel(editor, name) }
   for at in 0..3 {
     channel.add_source(editor, "source {at}")
-    line = Sketch { first: 2 + at, extra_marks: 3, id: :film, title: :film }
-    channel.upload(editor, Upload { source: at, name: :a, lines: [line], replaces: false })
+    film = Sketch { first: 2 + at, extra_marks: 3, id: :film, title: :film }
+    lines: List<Sketch> = [film, drawn[at], drawn[at + 3]]
+    channel.upload(editor, Upload { source: at, name: :a, lines, replaces: false })
   }
 
   for first in [3, 10] {
@@ -241,17 +244,18 @@ fn busy_channel(editor: TestClient, name: Str) -> Channel {
 }
 
 test "the routes agree with a plain model, whatever is uploaded, ranked, removed and pinned" (
+  drawn: [Sketch; 6],
   steps: Steps,
 ) {
   set_time_limit(5m)
   with_server(() => {
     editor = signed_in("admin")
-    var channels = [busy_channel(editor, "One"), busy_channel(editor, "Two")], today = 0
+    var channels = [busy_channel(editor, "One", drawn), busy_channel(editor, "Two", drawn)]
+    var today = 0
 
     // The last merges show whatever the other steps left waiting.
-    for step in steps + [:act(:one, :merge), :act(:two, :merge)] {
-      match step {
-        :act(which, action) => channels[Int(which)].act(editor, action, today)
+    for step in steps + [false, true].map(is_on_second => Step { is_on_second, action: :merge }) {
+      match step.action {
         :restart => {
           kill()
           start([])
@@ -268,6 +272,7 @@ test "the routes agree with a plain model, whatever is uploaded, ranked, removed
             })
           }
         }
+        else => channels[Int(step.is_on_second)].act(editor, step.action, today)
       }
 
       for channel in channels { channel.expect_same(editor) }

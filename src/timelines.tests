@@ -84,7 +84,12 @@ test "programs that cross the window's edges are cut there" {
     )
 
     expect editor.post("{channel}/merge", "").body == `{"entry_count":3,"no_listing_minutes":40318}`
-    expect editor.get("{channel}/timeline").text_at("entries.2.end") == "2027-03-29T00:00:00Z"
+    shown = editor.get("{channel}/timeline")
+    expect shown.text_at("entries.2.end") == "2027-03-29T00:00:00Z"
+
+    // The pieces still name the whole programs' times.
+    expect shown.text_at("entries.0.program_start") == "2027-02-28T23:00:00Z"
+    expect shown.text_at("entries.2.program_end") == "9999-12-31T23:59:00Z"
   })
 }
 
