@@ -58,15 +58,27 @@ Channels and files are listed in pages: pass a page's `next` as `?after=`.
 **Limits.** An upload can be 20 MiB, a title 200 characters, and a name or a program's id 100. A channel can have 100 sources, 5,000 pins, and 100,000 listings that end after its window starts.
 
 ## What's proved, checked and tested
-**Proved of the merge** (src/merge.stet), for any window and any programs and pins that it's given:
+**Proved of the entries that a merge hands to the database** (src/merge.stet and src/schedule_rows.stet), for any window, listings and pins:
 - Every minute of the window is in exactly one entry, and no entry reaches outside it.
 - No minute goes to a lower-ranked source when a higher-ranked one covers it, to a feed when a pin covers it, or to filler when anything covers it.
-- Each piece has the title and identity of one of those programs, and lies inside its start and end.
-- A program's pieces add up to exactly the minutes that it covers and no other program beats it for.
-- The same programs in any order give the same timeline.
+- Each entry is filler, or has the title, id, source and times of one of those programs or pins and lies inside it.
+- A listed program's pieces add up to exactly the minutes that it covers and that no pin or other program beats it for. This takes a source's name to have one rank, which the database ensures.
+- The same listings in any order give the same entries.
 
-**Proved of pins** (src/schedule.stet): a pin that's accepted shares no minute with the channel's others, and a merge never deletes or alters a pin that ends after the window's start.
+**Proved of what goes into a merge** (src/uploads.stet and src/timelines.stet): each source that's found for the channel is asked for its listings, and just those are merged, each with its own source's rank. The window is 28 days from the last midnight in UTC.
 
-**Checked at every save:** the stored entries cover the window with no gap or overlap, each pin has all of its minutes in the window, and each piece lies inside its program. Otherwise nothing is saved.
+**Proved of pins, for every change to a timeline** (src/schedule.stet and src/pins.stet):
+- A pin stays as it is until it ends before the window, or a request removes that very pin. Adding or removing one leaves the others alone.
+- A new pin passes the rules for pins exactly when it isn't past, shares no minute with another, and is within the quota. It's then kept with the title and times that were sent.
+- No change pins a minute twice.
 
-**Only tested:** reading files and times, choosing the window, fetching a channel's programs with their ranks, turning entries into rows and replies, sign-in, editors acting at the same time, crashes during a change, and the nightly job with its retries. test/largest.py runs a channel at its quota of listings through the built program.
+**Proved of the routes** (src/main.stet): all but `/login` and `/healthz` require a sign-in, and only the functions that are listed there write to the app's tables.
+
+**The proofs stop at SQL.** They don't know what a statement reads or changes. So it's only tested that the queries find the right sources, ranks and listings, that a change touches only its own rows, and that what's stored is what the routes return.
+
+**Checked at every save:** the stored entries cover the window with no gap or overlap, each pin has all of its minutes in the window, and each piece lies inside its program. Otherwise nothing is saved. It's only tested that this check passes every valid change.
+
+**Only tested:**
+- src/model.tests compares two channels' timelines, pins, sources and files with a plain model, after each of a drawn series of uploads, replacements, rankings, removals, pins, merges, restarts and nights.
+- Adding a pin, and an upload that replaces files, are each saved whole or not at all under simulated crashes and database faults. Both are also raced against other editors' changes. A run tries a sample of the faults and orders, and `stet test --for 5m` tries more.
+- Other tests cover reading files and times, `is_stale`, passwords and sessions, and the nightly job with its retries. test/largest.py runs a channel at its quota of listings through the built program.
