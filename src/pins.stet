@@ -50,6 +50,7 @@ data NewPin is Json { title: Title, start: Time, end: Time }
 
 fn add_pin(_: SignedIn<Text>, edit tx: Tx, channel_id: Int, new: NewPin) -> Created<PinView> {
   // It adds the pin that was asked for.
+  claim if succeeds { timelines.edit_and_remerge returned _ }
   claim before timelines.edit_and_remerge(_, _, change) {
     change is some(:add(_, added))
       and added.title == new.title
@@ -67,6 +68,7 @@ fn add_pin(_: SignedIn<Text>, edit tx: Tx, channel_id: Int, new: NewPin) -> Crea
 
 fn remove_pin(_: SignedIn<Text>, edit tx: Tx, channel_id: Int, pin_id: Int) {
   // It removes the pin that was asked for, and no other.
+  claim if succeeds { timelines.edit_and_remerge returned _ }
   claim before timelines.edit_and_remerge(_, _, change) { change == some(:remove(pin_id)) }
 
   channel = channels.lock(edit tx, channel_id)

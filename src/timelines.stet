@@ -42,6 +42,7 @@ pub fn edit_and_remerge(edit tx: Tx, channel: Locked, change: PinChange?) -> Sch
   // It makes the change that it was given, and merges all that it fetched for today's window.
   claim before Schedule.update(_, made, span, programs, _, moment) {
     made == change
+      and Clock.now returned moment
       and span == minutes.window_at(moment)
       and any uploads.programs_in(_, of_channel, in_span) returned fetched {
         of_channel.id == channel.id and in_span == span and fetched == programs
@@ -53,6 +54,12 @@ pub fn edit_and_remerge(edit tx: Tx, channel: Locked, change: PinChange?) -> Sch
   listed = uploads.programs_in(edit tx, channel, window)
   key = db_group.key(["{channel.id}"])
   (_, saved) = db_group.update(edit tx, key, Schedule {}, tables_of, Schedule.is_valid, current => {
+    // Nothing else edits what's saved, so `update`'s claims hold of it.
+    claim before Schedule.update(loaded, _, _, _, _, _) { identical(loaded, old current) }
+    claim if succeeds {
+      any Schedule.update(left, _, _, _, _, _) returned _ { identical(left, current) }
+    }
+
     current.update(change, window, listed, channel.revision, now)
   })
 
