@@ -62,6 +62,21 @@ pub fn upload(editor: TestClient, path: Str, files: [(Text, Text)]) -> Reply {
   editor.with_header("content-type", form.content_type).call_with_bytes("POST", path, form.body)
 }
 
+// Sends a form that `multipart.encode` might not write. Each part is the rest of its
+// content-disposition header, and the lines of a schedule file after the first.
+pub fn upload_parts(editor: TestClient, path: Str, parts: [(List<u8>, Text)]) -> Reply {
+  var body = List<u8>()
+  for (disposition, lines) in parts {
+    body.extend("--cut\r\ncontent-disposition: form-data; name=\"file\"")
+    body.extend(disposition)
+    body.extend("\r\n\r\nid,title,start,end\n{lines}\r\n")
+  }
+
+  body.extend("--cut--\r\n")
+  editor.with_header("content-type", "multipart/form-data; boundary=cut")
+    .call_with_bytes("POST", path, body)
+}
+
 pub fn add_file(editor: TestClient, channel: Str, source_id: Int, name: Str, lines: Str) {
   path = "{channel}/sources/{source_id}/files"
   expect upload(editor, path, [("{name}", "{lines}")]).status() == 201

@@ -72,6 +72,20 @@ test "an upload with a fault saves nothing, and says where the fault is" {
   })
 }
 
+fn named_part(name: [u8]) -> List<u8> { concat([`; filename="`, name, `"`]) }
+
+test "a schedule that's sent without a file name isn't silently left out" {
+  with_server(() => {
+    editor = signed_in("admin")
+    channel = new_channel(editor, "One")
+    files = "{channel}/sources/{new_source(editor, channel, "feed")}/files"
+    (news, film) = (line("News", "18:00", "19:00"), line("Film", "19:00", "21:00"))
+    reply = desk.upload_parts(editor, files, [(named_part("a.csv"), news), ([], film)])
+    expect reply.status() == 400
+    expect editor.get(files).int_at("items.size") == 0
+  })
+}
+
 test "a file is reached only through its own channel and source" {
   with_server(() => {
     editor = signed_in("admin")
