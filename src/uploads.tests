@@ -86,6 +86,34 @@ test "a schedule that's sent without a file name isn't silently left out" {
   })
 }
 
+type Naming = by_name | by_encoded_name | empty_name | no_name
+data SentPart { naming: Naming, is_empty: Bool }
+type SentParts = List<SentPart> where 1 <= it.size <= 4
+
+test "an upload saves every schedule in its form, or none" (sent: SentParts) {
+  with_server(() => {
+    editor = signed_in("admin")
+    channel = new_channel(editor, "One")
+    files = "{channel}/sources/{new_source(editor, channel, "feed")}/files"
+    parts = List.filled_by(sent.size, i => {
+      disposition = match sent[i].naming {
+        :by_name => named_part("{i}.csv")
+        :by_encoded_name => concat(["; filename*=UTF-8''{i}.csv"])
+        :empty_name => named_part("")
+        :no_name => List<u8>()
+      }
+
+      (disposition, if sent[i].is_empty { "" } else { line("Film", "19:00", "21:00") })
+    })
+
+    is_saved = desk.upload_parts(editor, files, parts).status() == 201
+    expect is_saved or sent.any(one => one.naming is :empty_name | :no_name)
+    expect editor.get(files).int_at("items.size") == if is_saved { sent.size } else { 0 }
+    expect test_db.rows("select title from listing").size
+      == if is_saved { sent.count(one => not one.is_empty) } else { 0 }
+  })
+}
+
 test "a file is reached only through its own channel and source" {
   with_server(() => {
     editor = signed_in("admin")
