@@ -44,7 +44,7 @@ All but `/login` and `/healthz` need the token. A failure is `{"error": code, "m
 | `GET`, `POST /channels` | A channel has a `name` |
 | `GET`, `POST /channels/:id/sources`, `DELETE …/:id` | A source has a `name`. They're listed by `rank`, where 1 is the highest |
 | `PUT /channels/:id/ranking` | Takes all of the channel's `source_ids`, highest first |
-| `GET`, `POST /channels/:id/sources/:id/files`, `DELETE …/:id` | Takes a multipart form of one or more files. A file name that the source already has is refused, unless you add `?replace=true` |
+| `GET`, `POST /channels/:id/sources/:id/files`, `DELETE …/:id` | Takes a multipart form of one or more named files, and no other fields. A file name that the source already has is refused, unless you add `?replace=true` |
 | `POST /channels/:id/merge` | Merges now, and returns `entry_count` and `no_listing_minutes` |
 | `GET /channels/:id/timeline` | All entries, or those that overlap `?from=` and `?to=` |
 | `GET`, `POST /channels/:id/pins`, `DELETE …/:id` | A pin has a `title`, `start` and `end`. Adding or removing one merges the channel at once |

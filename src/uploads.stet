@@ -148,7 +148,7 @@ fn upload(
   options: UploadOptions,
   form: multipart.Form,
 ) -> Created<Uploaded> {
-  files = request.compute(() => parse_files(form.files))
+  files = request.compute(() => parse_files(form))
   Created(db.transaction(tx => {
     channel = channels.lock_and_revise(edit tx, channel_id)
     source = sources.find(edit tx, channel.id, source_id)
@@ -169,10 +169,15 @@ fn upload(
   }))
 }
 
-fn parse_files(files: [multipart.UploadedFile]) -> List<ParsedFile> {
-  if files.is_empty() { fail error.bad_request("the form has no file") }
+fn parse_files(form: multipart.Form) -> List<ParsedFile> {
+  // A part with no file name is read as a field, even if it's a schedule.
+  if not form.fields.all.is_empty() {
+    fail error.bad_request("each part of the form must be a file with a name")
+  }
+
+  if form.files.is_empty() { fail error.bad_request("the form has no file") }
   var parsed = List<ParsedFile>()
-  for at, file in files {
+  for at, file in form.files {
     name = Name.of(file.header.client_file_name)
       else fail error.bad_request("file {at + 1}: its name must be 1 to 100 characters")
     if parsed.any(other => other.name == name) {
