@@ -114,6 +114,23 @@ test "an upload saves every schedule in its form, or none" (sent: SentParts) {
   })
 }
 
+test "a file doesn't replace one of another name, when neither name is UTF-8" {
+  with_server(() => {
+    editor = signed_in("admin")
+    channel = new_channel(editor, "One")
+    files = "{channel}/sources/{new_source(editor, channel, "feed")}/files"
+
+    // These are "Пн.csv" and "Вт.csv", for Monday and Tuesday, in Windows-1251.
+    names = [concat([[0xcf, 0xed], ".csv"]), concat([[0xc2, 0xf2], ".csv"])]
+    statuses = names.map(name => {
+      desk.upload_parts(editor, "{files}?replace=true", [(named_part(name), "")]).status()
+    })
+
+    expect statuses == [400, 400]
+    expect editor.get(files).int_at("items.size") == 0
+  })
+}
+
 test "a file is reached only through its own channel and source" {
   with_server(() => {
     editor = signed_in("admin")
