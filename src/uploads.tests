@@ -131,6 +131,38 @@ test "a file doesn't replace one of another name, when neither name is UTF-8" {
   })
 }
 
+// The first five are plain text, and the rest are control characters or aren't UTF-8.
+const name_pieces: List<List<u8>> = [
+  concat(["a"]),
+  concat(["A"]),
+  concat(["é"]),
+  concat(["📺"]),
+  concat(["week 1/"]),
+  [0x01],
+  [0x7f],
+  [0xc2, 0x85],
+  [0xe9],
+  [0xff],
+]
+
+type PieceIndex = Int where 0 <= it < 10
+type NameSketch = List<PieceIndex> where 1 <= it.size <= 3
+
+test "a file is saved under exactly the name that was sent, or refused" (sketch: NameSketch) {
+  with_server(() => {
+    editor = signed_in("admin")
+    channel = new_channel(editor, "One")
+    files = "{channel}/sources/{new_source(editor, channel, "feed")}/files"
+    name = sketch.flat_map(at => name_pieces[at])
+    reply = desk.upload_parts(editor, files, [(named_part(name), "")])
+    if reply.status() == 201 {
+      expect name.utf8() == some(editor.get(files).text_at("items.0.name"))
+    } else {
+      expect reply.status() == 400 and sketch.any(at => at >= 5)
+    }
+  })
+}
+
 test "a file is reached only through its own channel and source" {
   with_server(() => {
     editor = signed_in("admin")
