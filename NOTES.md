@@ -19,6 +19,7 @@
 - All editors share all channels.
 - A source belongs to one channel, so a feed that serves several is added to each. A new source is ranked last.
 - An upload is saved whole or not at all, and one faulty line refuses it. A time with seconds, or with no offset, is a fault.
+- A file's name says which file it replaces, so one that isn't UTF-8, or has a control character other than a tab, is refused.
 - Removing a source removes its files. Nothing else removes a file, however old it is.
 - A merge replaces the whole timeline, so days that have passed are no longer shown.
 - A program that a source lists twice, with the same id, title and times, is one program.

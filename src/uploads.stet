@@ -180,6 +180,12 @@ fn parse_files(form: multipart.Form) -> List<ParsedFile> {
   for at, file in form.files {
     name = Name.of(file.header.client_file_name)
       else fail error.bad_request("file {at + 1}: its name must be 1 to 100 characters")
+
+    // This stands in for any bytes that couldn't be read, so two files could come to share a name.
+    if name.contains("\u{fffd}") {
+      fail error.bad_request("file {at + 1}: its name must be UTF-8, with no control characters")
+    }
+
     if parsed.any(other => other.name == name) {
       fail error.bad_request("file {at + 1}: an earlier one has the same name")
     }
