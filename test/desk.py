@@ -76,7 +76,7 @@ def running_server(**settings):
     try:
         wait_until_up(server)
         token = call("POST", "/login", {"name": "admin", "password": PASSWORD})["token"]
-        yield
+        yield server
     finally:
         server.terminate()
         server.wait()
