@@ -8,7 +8,7 @@ Postgres 14 or later has to be installed. This builds the server, and runs it at
     export ADMIN_NAME=admin ADMIN_PASSWORD='choose a long password'
     stet run
 
-Those two settings make the first account. In production, also set `DATABASE_URL`, and `HOST`, `PORT` and `HOSTS` as needed, and put TLS in front. Several copies can share a database. Merging a channel at its quota, with the longest titles, takes about 5 seconds and 1 GB.
+Those two settings make the first account. In production, also set `DATABASE_URL`, and `HOST`, `PORT` and `HOSTS` as needed, and put TLS in front. Several copies can share a database. One that freezes can hold up the channels that it was changing for two minutes. Merging a channel at its quota, with the longest titles, takes about 5 seconds and 1 GB.
 
 In another terminal, on a new database:
 
@@ -81,4 +81,4 @@ Channels and files are listed in pages: pass a page's `next` as `?after=`.
 **Only tested:**
 - src/model.tests compares two channels' timelines, pins, sources and files with a plain model, after each of a drawn series of uploads, replacements, rankings, removals, pins, merges, restarts and nights.
 - Adding a pin, and an upload that replaces files, are each saved whole or not at all under simulated crashes and database faults. Both are also raced against other editors' changes. A run tries a sample of the faults and orders, and `stet test --for 5m` tries more.
-- Other tests cover reading files and times, `is_stale`, passwords and sessions, and the nightly job with its retries. test/largest.py runs a channel at its quota of listings through the built program.
+- Other tests cover reading files and times, `is_stale`, passwords and sessions, and the nightly job with its retries. test/largest.py runs a channel at its quota of listings through the built program, and test/busy.py merges four such channels at once while editors change others.

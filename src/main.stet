@@ -73,6 +73,10 @@ pub fn main() {
   // Changes to one channel take turns, by `channels.lock`. At serializable, long merges of
   // different channels could also conflict, and have to start again.
   var opened = db.open_from_settings(db.all_read_committed())
+
+  // A large merge keeps its core for seconds, and every transaction on that core is idle meanwhile.
+  // So one may be idle for as long as the longest request may take.
+  opened.idle_transaction_timeout = 2m
   opened.migrate<database.Migrations>()
 
   session.bearer_only()
