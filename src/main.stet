@@ -11,6 +11,7 @@ import server/db_group
 import server/http
 import server/session
 import server/session_sql
+import server/slots
 import ./channels
 import ./database
 import ./editors
@@ -39,6 +40,10 @@ claim never uses timelines.edit_and_remerge except [
   pins.remove_pin,
   timelines.remerge,
 ]
+
+// A change waits its turn before it takes a connection to lock its channel with. Nobody else can
+// have locked a channel that's being added.
+claim before channels.lock(_, _) inside slots.run_when_free, channels.add_channel { true }
 
 fn add_routes(edit router: http.Router<Text>) {
   // Every route but these two needs a signed-in editor.
