@@ -17,6 +17,7 @@
 
 ## Other rules
 - All editors share all channels.
+- Changes to one channel take turns, and a server changes four channels at a time. A change that's still waiting at its time limit gets 503, and saves nothing. The limit is 2 minutes for an upload, a pin or a merge, and 30 seconds for the rest.
 - A source belongs to one channel, so a feed that serves several is added to each. A new source is ranked last.
 - An upload is saved whole or not at all, and one faulty line refuses it. A time with seconds, or with no offset, is a fault.
 - A file's name says which file it replaces, so one that isn't UTF-8, or has a control character other than a tab, is refused.

@@ -4,7 +4,9 @@ import json { Json }
 import sql { Row }
 import server/db { Page, Tx }
 import server/http { Created, SignedIn }
+import server/marks
 import server/owned
+import server/slots
 import server/tables
 import server/verbs { Verbs }
 import ./timelines
@@ -32,17 +34,37 @@ pub fn all_ids(edit tx: Tx) -> List<Int> {
 // A channel that no other transaction can change until this one ends.
 pub check Locked { pub id: Int, pub revision: Int }
 
-// Every change to a channel's rows, in any table, begins with this. The database is opened at read
-// committed, so this lock is what keeps a check true until the commit.
-pub fn lock(edit tx: Tx, id: Int) -> Locked {
+// This leaves most of the database's connections free, and bounds the memory that merges take.
+const max_changes_at_once = 4
+
+// Runs `step` in a transaction that has locked the channel. Every change to a channel's rows, in
+// any table, goes through this.
+pub fn change<R>(
+  id: Int,
+  step: pure fn(edit Tx, Locked) -> R fails error.Error allowing marks.InTx,
+) -> R {
+  // These waits hold no connection, so one busy channel can't take them all.
+  in_turn("channel {id}", 1, () => in_turn("changes", max_changes_at_once, () => {
+    db.transaction(tx => step(edit tx, lock(edit tx, id)))
+  }))
+}
+
+// It waits for as long as the request or the job may take.
+fn in_turn<R>(queue: Str, max_at_once: Int, work: fn() -> R fails error.Error) -> R {
+  slots.run_when_free(queue, () => max_at_once, forever, work)
+    else fail error.unavailable("a change to a channel ran out of time as it waited")
+}
+
+// The database is opened at read committed, so this lock is what keeps a check true until the
+// commit, whatever other copies of the server do.
+fn lock(edit tx: Tx, id: Int) -> Locked {
   channel = error.found(tx.find_for_update<Channel>(Channels.rows(), id))
   Locked { id: channel.id, revision: channel.revision }
 }
 
-// Like `lock`, for a change that leaves the timeline stale.
-pub fn lock_and_revise(edit tx: Tx, id: Int) -> Locked {
-  tx.execute("update {Channels.rows()} set revision = revision + 1 where id = {id}")
-  lock(edit tx, id)
+// For a change to what a merge would read.
+pub fn mark_stale(edit tx: Tx, channel: Locked) {
+  tx.execute("update {Channels.rows()} set revision = revision + 1 where id = {channel.id}")
 }
 
 fn list_channels(_: SignedIn<Text>, paging: owned.Wanted<100>) -> Page<Channel> {

@@ -3,7 +3,7 @@ import tasks
 import server/db { Db }
 import server/scenarios { Reply, TestClient, wait }
 import server/test_db
-import ./desk { new_channel, new_source, signed_in, with_server }
+import ./desk { new_channel, new_editor, new_source, signed_in, with_server }
 
 with scenarios
 with Keys, keys.KeyChecks = desk.fake_keys()
@@ -20,14 +20,14 @@ test "channels are added and listed, each with a name of its own" {
   })
 }
 
-// Runs `meanwhile` with the first channel locked, as it is while another copy of the server merges
-// it.
-fn with_first_channel_locked(meanwhile: fn()) {
+// Runs `meanwhile` with the first channels locked, as they are while other copies of the server
+// merge them.
+fn with_channels_locked(count: Int, meanwhile: fn()) {
   var other_copy = test_db.of_scene()
   other_copy.idle_transaction_timeout = none
   with db.Pool = db.new_pool(), Db = other_copy {
     db.transaction_no_retry(tx => {
-      _ = lock(edit tx, 1)
+      for id in 1..=count { _ = lock(edit tx, id) }
       meanwhile()
     }) catch e {
       panic("{e}")
@@ -40,7 +40,7 @@ test "merges that are waiting for one channel don't hold up another" {
     editor = signed_in("admin")
     (busy, other) = (new_channel(editor, "One"), new_channel(editor, "Two"))
     (_, statuses) = tasks.all(
-      () => with_first_channel_locked(() => {
+      () => with_channels_locked(1, () => {
         wait(2s)
         expect editor.with_timeout(2s).get("{other}/timeline").end is :status(200)
       }),
@@ -51,6 +51,50 @@ test "merges that are waiting for one channel don't hold up another" {
     )
 
     expect statuses.all(status => status == 200)
+  })
+}
+
+test "merges of many channels leave connections for reading" {
+  with_server(() => {
+    editor = signed_in("admin")
+    busy = List.filled_by(20, i => new_channel(editor, "Channel {i}"))
+    (_, statuses) = tasks.all(
+      () => with_channels_locked(busy.size, () => {
+        wait(2s)
+        expect editor.with_timeout(2s).get("{busy[0]}/timeline").end is :status(200)
+      }),
+      () => {
+        wait(1s)
+        tasks.map_index(busy.size, i => editor.post("{busy[i]}/merge", "").status())
+      },
+    )
+
+    expect statuses.all(status => status == 200)
+  })
+}
+
+test "an editor who is removed while their change waits its turn changes nothing" {
+  with_server(() => {
+    (ann, admin) = (new_editor("ann"), signed_in("admin"))
+    channel = new_channel(admin, "One")
+    ann_id = admin.get("/editors").text_at("items.1.id")
+    (_, merged, pinned) = tasks.all(
+      () => with_channels_locked(1, () => {
+        wait(3s)
+        expect admin.delete("/editors/{ann_id}").status() == 204
+      }),
+      () => {
+        wait(1s)
+        admin.post("{channel}/merge", "")
+      },
+      () => {
+        wait(2s)
+        desk.pin(ann, channel, "Flash", "19:00", "19:10")
+      },
+    )
+
+    expect merged.status() == 200 and pinned.status() == 401
+    expect admin.get("{channel}/pins").int_at("items.size") == 0
   })
 }
 
@@ -95,7 +139,7 @@ test "each kind of change waits for its own channel's lock, and holds up no othe
 
     (unlocked_at, replies) = tasks.all(
       () => {
-        with_first_channel_locked(() => {
+        with_channels_locked(1, () => {
           wait(2s)
           hurried = editor.with_timeout(2s)
           expect hurried.get("{busy}/timeline").end is :status(200)

@@ -75,7 +75,7 @@ pub fn main() {
   // Check the settings first, since a migration can't be undone.
   http_config.validate(host)
 
-  // Changes to one channel take turns, by `channels.lock`. At serializable, long merges of
+  // Changes to one channel take turns, by `channels.change`. At serializable, long merges of
   // different channels could also conflict, and have to start again.
   var opened = db.open_from_settings(db.all_read_committed())
 
@@ -86,7 +86,7 @@ pub fn main() {
 
   session.bearer_only()
   account.reserve_hash_memory()
-  with Db = opened, session.Sessions = session_sql.in_db() {
+  with Db = opened, session.Sessions = session_sql.in_db(), slots.Slots = slots.SlotTable.new() {
     editors.add_first_admin()
     cores.each(config.core_count(port), _ => {
       http.serve(host, port, http_config, editors.sign_in, http.coded_errors, add_routes)

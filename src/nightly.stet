@@ -38,15 +38,15 @@ fn queue_merges(edit tx: Tx) {
 fn run_merges() {
   options = jobs.Options {
     give_up: :after(24h),  // By then the next night's job has taken over.
-    max_concurrent: 2,     // This leaves most of the database's connections to editors.
+    max_concurrent: 2,     // This leaves half of the turns in `channels.change` to editors.
     try_timeout: 2m,
     limits: tasks.Limits { cpu: :total(20s) },
   }
 
   // Merging again does no harm, so a try that's repeated after a crash needs no key.
   Merges {}.run_calls(:exact, (_: Text, job: jobs.Job<Merge>) => {
-    db.transaction(tx => {
-      _ = timelines.remerge(edit tx, channels.lock(edit tx, job.value.channel_id))
+    channels.change(job.value.channel_id, (tx, channel) => {
+      _ = timelines.remerge(edit tx, channel)
     })
   }, options)
 }

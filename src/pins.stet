@@ -19,8 +19,8 @@ Pins is tables.Shared { name = "pin" }
 pub fn add_routes(edit router: http.Router<Text>) {
   router.query("GET /channels/:channel_id/pins", list_pins)
   router.with(timelines.limits, group => {
-    group.change("POST /channels/:channel_id/pins", add_pin)
-    group.change("DELETE /channels/:channel_id/pins/:pin_id", remove_pin)
+    group.write("POST /channels/:channel_id/pins", add_pin)
+    group.write("DELETE /channels/:channel_id/pins/:pin_id", remove_pin)
   })
 }
 
@@ -48,7 +48,7 @@ fn list_pins(_: SignedIn<Text>, edit tx: Tx, channel_id: Int) -> PinList {
 
 data NewPin is Json { title: Title, start: Time, end: Time }
 
-fn add_pin(_: SignedIn<Text>, edit tx: Tx, channel_id: Int, new: NewPin) -> Created<PinView> {
+fn add_pin(_: SignedIn<Text>, channel_id: Int, new: NewPin) -> Created<PinView> {
   // It adds the pin that was asked for.
   claim if succeeds { timelines.edit_and_remerge returned _ }
   claim before timelines.edit_and_remerge(_, _, change) {
@@ -60,17 +60,19 @@ fn add_pin(_: SignedIn<Text>, edit tx: Tx, channel_id: Int, new: NewPin) -> Crea
 
   span = minutes.between(new.start, new.end) else fail error.bad_request("end: must be after start")
   pin = Pin { title: new.title, start_minute: span.start, end_minute: span.end }
-  channel = channels.lock(edit tx, channel_id)
-  id = db_group.next_id(edit tx, "pin (id)")
-  _ = timelines.edit_and_remerge(edit tx, channel, :add(id, pin))
-  Created(view(id, pin))
+  channels.change(channel_id, (tx, channel) => {
+    id = db_group.next_id(edit tx, "pin (id)")
+    _ = timelines.edit_and_remerge(edit tx, channel, :add(id, pin))
+    Created(view(id, pin))
+  })
 }
 
-fn remove_pin(_: SignedIn<Text>, edit tx: Tx, channel_id: Int, pin_id: Int) {
+fn remove_pin(_: SignedIn<Text>, channel_id: Int, pin_id: Int) {
   // It removes the pin that was asked for, and no other.
   claim if succeeds { timelines.edit_and_remerge returned _ }
   claim before timelines.edit_and_remerge(_, _, change) { change == some(:remove(pin_id)) }
 
-  channel = channels.lock(edit tx, channel_id)
-  _ = timelines.edit_and_remerge(edit tx, channel, :remove(pin_id))
+  channels.change(channel_id, (tx, channel) => {
+    _ = timelines.edit_and_remerge(edit tx, channel, :remove(pin_id))
+  })
 }

@@ -23,9 +23,9 @@ Sources is tables.Shared {
 
 pub fn add_routes(edit router: http.Router<Text>) {
   router.query("GET /channels/:channel_id/sources", list_sources)
-  router.change("POST /channels/:channel_id/sources", add_source)
-  router.change("DELETE /channels/:channel_id/sources/:source_id", remove_source)
-  router.change("PUT /channels/:channel_id/ranking", set_ranking)
+  router.write("POST /channels/:channel_id/sources", add_source)
+  router.write("DELETE /channels/:channel_id/sources/:source_id", remove_source)
+  router.write("PUT /channels/:channel_id/ranking", set_ranking)
 }
 
 // Highest rank first.
@@ -48,45 +48,51 @@ fn list_sources(_: SignedIn<Text>, edit tx: Tx, channel_id: Int) -> Ranked {
 data NewSource is Json { name: Name }
 
 // A new source is ranked last, so that it displaces nothing until an editor says so.
-fn add_source(_: SignedIn<Text>, edit tx: Tx, channel_id: Int, new: NewSource) -> Created<Source> {
-  channel = channels.lock_and_revise(edit tx, channel_id)
-  others = of_channel(edit tx, channel.id)
-  if others.any(other => other.name == new.name) {
-    fail error.conflict("The channel already has a source of that name.", code: "name_taken")
-  }
+fn add_source(_: SignedIn<Text>, channel_id: Int, new: NewSource) -> Created<Source> {
+  channels.change(channel_id, (tx, channel) => {
+    channels.mark_stale(edit tx, channel)
+    others = of_channel(edit tx, channel.id)
+    if others.any(other => other.name == new.name) {
+      fail error.conflict("The channel already has a source of that name.", code: "name_taken")
+    }
 
-  if others.size >= max_sources_per_channel {
-    fail error.conflict("A channel can have {max_sources_per_channel} sources.", code: "quota")
-  }
+    if others.size >= max_sources_per_channel {
+      fail error.conflict("A channel can have {max_sources_per_channel} sources.", code: "quota")
+    }
 
-  Created(row.required(tx.execute_one<Source>("""
-    insert into {Sources.rows()} (channel_id, name, rank)
-    values ({channel.id}, {new.name}, {others.size + 1}) returning *
-    """)))
+    Created(row.required(tx.execute_one<Source>("""
+      insert into {Sources.rows()} (channel_id, name, rank)
+      values ({channel.id}, {new.name}, {others.size + 1}) returning *
+      """)))
+  })
 }
 
-fn remove_source(_: SignedIn<Text>, edit tx: Tx, channel_id: Int, source_id: Int) {
-  channel = channels.lock_and_revise(edit tx, channel_id)
-  source = find(edit tx, channel.id, source_id)
-  tx.must_change("delete from {Sources.rows()} where id = {source.id}")
-  tx.execute("""
-    update {Sources.rows()} set rank = rank - 1
-    where channel_id = {channel.id} and rank > {source.rank}
-    """)
+fn remove_source(_: SignedIn<Text>, channel_id: Int, source_id: Int) {
+  channels.change(channel_id, (tx, channel) => {
+    channels.mark_stale(edit tx, channel)
+    source = find(edit tx, channel.id, source_id)
+    tx.must_change("delete from {Sources.rows()} where id = {source.id}")
+    tx.execute("""
+      update {Sources.rows()} set rank = rank - 1
+      where channel_id = {channel.id} and rank > {source.rank}
+      """)
+  })
 }
 
 data Ranking is Json { source_ids: List<Int> }
 
-fn set_ranking(_: SignedIn<Text>, edit tx: Tx, channel_id: Int, ranking: Ranking) -> Ranked {
-  channel = channels.lock_and_revise(edit tx, channel_id)
-  known_ids = of_channel(edit tx, channel.id).map(source => source.id)
-  if ranking.source_ids.sorted() != known_ids.sorted() {
-    fail error.conflict("List each of the channel's sources once.", code: "wrong_sources")
-  }
+fn set_ranking(_: SignedIn<Text>, channel_id: Int, ranking: Ranking) -> Ranked {
+  channels.change(channel_id, (tx, channel) => {
+    channels.mark_stale(edit tx, channel)
+    known_ids = of_channel(edit tx, channel.id).map(source => source.id)
+    if ranking.source_ids.sorted() != known_ids.sorted() {
+      fail error.conflict("List each of the channel's sources once.", code: "wrong_sources")
+    }
 
-  tx.execute("""
-    update {Sources.rows()} set rank = array_position({ranking.source_ids}::bigint[], id)
-    where channel_id = {channel.id}
-    """)
-  Ranked { items: of_channel(edit tx, channel.id) }
+    tx.execute("""
+      update {Sources.rows()} set rank = array_position({ranking.source_ids}::bigint[], id)
+      where channel_id = {channel.id}
+      """)
+    Ranked { items: of_channel(edit tx, channel.id) }
+  })
 }

@@ -24,7 +24,7 @@ Entries is tables.Shared { name = "timeline_entry" }
 
 pub fn add_routes(edit router: http.Router<Text>) {
   router.with(limits, group => {
-    group.change("POST /channels/:channel_id/merge", merge_now)
+    group.write("POST /channels/:channel_id/merge", merge_now)
     group.query("GET /channels/:channel_id/timeline", show_timeline)
   })
 }
@@ -74,8 +74,8 @@ pub fn remerge(edit tx: Tx, channel: Locked) -> Schedule {
 
 data Summary is Json { entry_count: Int, no_listing_minutes: Int }
 
-fn merge_now(_: SignedIn<Text>, edit tx: Tx, channel_id: Int) -> Summary {
-  saved = remerge(edit tx, channels.lock(edit tx, channel_id))
+fn merge_now(_: SignedIn<Text>, channel_id: Int) -> Summary {
+  saved = channels.change(channel_id, (tx, channel) => remerge(edit tx, channel))
   var no_listing_minutes = 0
   for start, entry in saved.entries {
     if entry.kind == :no_listing { no_listing_minutes += entry.end_minute - start }

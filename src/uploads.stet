@@ -42,7 +42,7 @@ pub fn add_routes(edit router: http.Router<Text>) {
     group.write("POST /channels/:channel_id/sources/:source_id/files", upload)
   })
 
-  router.change("DELETE /channels/:channel_id/sources/:source_id/files/:file_id", remove_file)
+  router.write("DELETE /channels/:channel_id/sources/:source_id/files/:file_id", remove_file)
 }
 
 // Returns the programs of all the channel's sources that have a minute in the window.
@@ -149,8 +149,8 @@ fn upload(
   form: multipart.Form,
 ) -> Created<Uploaded> {
   files = request.compute(() => parse_files(form))
-  Created(db.transaction(tx => {
-    channel = channels.lock_and_revise(edit tx, channel_id)
+  Created(channels.change(channel_id, (tx, channel) => {
+    channels.mark_stale(edit tx, channel)
     source = sources.find(edit tx, channel.id, source_id)
     var items = List<File>()
     for file in files {
@@ -243,8 +243,10 @@ fn check_quota(edit tx: Tx, channel: Locked) {
   }
 }
 
-fn remove_file(_: SignedIn<Text>, edit tx: Tx, channel_id: Int, source_id: Int, file_id: Int) {
-  channel = channels.lock_and_revise(edit tx, channel_id)
-  source = sources.find(edit tx, channel.id, source_id)
-  tx.must_change("delete from {Files.rows()} where id = {file_id} and source_id = {source.id}")
+fn remove_file(_: SignedIn<Text>, channel_id: Int, source_id: Int, file_id: Int) {
+  channels.change(channel_id, (tx, channel) => {
+    channels.mark_stale(edit tx, channel)
+    source = sources.find(edit tx, channel.id, source_id)
+    tx.must_change("delete from {Files.rows()} where id = {file_id} and source_id = {source.id}")
+  })
 }
