@@ -72,7 +72,7 @@ Channels and files are listed in pages: pass a page's `next` as `?after=`.
 - A new pin passes the rules for pins exactly when it isn't past, shares no minute with another, and is within the quota. It's then kept with the title and times that were sent.
 - No change pins a minute twice.
 
-**Proved of the routes** (src/main.stet): all but `/login` and `/healthz` require a sign-in, and only the functions that are listed there write to the app's tables.
+**Proved of the routes** (src/main.stet): all but `/login` and `/healthz` require a sign-in, and only the functions that are listed there write to the app's tables. The compiler refuses any statement that would write a timeline or a pin, so those only change by a merge.
 
 **The proofs stop at SQL.** They don't know what a statement reads or changes. So it's only tested that the queries find the right sources, ranks and listings, that a change touches only its own rows, and that what's stored is what the routes return.
 

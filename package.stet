@@ -7,3 +7,6 @@ limits src/main.stet
 
   // A group's key counts as unchecked SQL.
   only src/timelines may use db.unchecked
+
+  // So no statement can write a table that's declared as only readable.
+  nobody may use other opt-outs

@@ -21,7 +21,7 @@ import ./sources
 import ./timelines
 import ./uploads
 
-// Only these write to the app's tables, and only the first to a timeline or its pins.
+// Only these write to the app's tables.
 claim never uses Db.write except [
   timelines.edit_and_remerge,
   channels.add_channel,

@@ -13,8 +13,13 @@ import ./schedule { Pin }
 import ./schedule_file { Title }
 import ./timelines
 
+// No statement can write this table. Only `timelines.edit_and_remerge` does, through its group.
 type Pins {}
-Pins is tables.Shared { name = "pin" }
+
+Pins is tables.Unowned {
+  name = "pin"
+  Public = StoredPin
+}
 
 pub fn add_routes(edit router: http.Router<Text>) {
   router.query("GET /channels/:channel_id/pins", list_pins)
@@ -35,13 +40,13 @@ fn view(id: Int, pin: Pin) -> PinView {
   }
 }
 
-data StoredPin is Row { id: Int, pin: Pin }
+data StoredPin is Row { id: Int, channel_id: Int, pin: Pin }
 data PinList is Json { items: List<PinView> }
 
 fn list_pins(_: SignedIn<Text>, edit tx: Tx, channel_id: Int) -> PinList {
   channel = channels.find(edit tx, channel_id)
   found = tx.all<StoredPin>(
-    "select * from {Pins.rows()} where channel_id = {channel.id} order by start_minute"
+    "select * from {Pins.readable()} where channel_id = {channel.id} order by start_minute"
   )
   PinList { items: found.map(stored => view(stored.id, stored.pin)) }
 }

@@ -16,11 +16,20 @@ import ./uploads
 // For a route that merges, or that reads a whole timeline. They allow for a channel at its quota.
 pub const limits = http.Options { cpu: 20s, memory: 1 << 30, time_limit: 2m }
 
+// No statement can write these tables. Only `edit_and_remerge` does, through its group.
 type Timelines {}
-Timelines is tables.Shared { name = "timeline" }
+
+Timelines is tables.Unowned {
+  name = "timeline"
+  Public = StoredTimeline
+}
 
 type Entries {}
-Entries is tables.Shared { name = "timeline_entry" }
+
+Entries is tables.Unowned {
+  name = "timeline_entry"
+  Public = StoredEntry
+}
 
 pub fn add_routes(edit router: http.Router<Text>) {
   router.with(limits, group => {
@@ -86,7 +95,8 @@ fn merge_now(_: SignedIn<Text>, channel_id: Int) -> Summary {
 
 // ## Showing
 
-data StoredEntry is Row { start_minute: Minute, rest: EntryRow }
+data StoredTimeline is Row { channel_id: Int, rest: Timeline }
+data StoredEntry is Row { channel_id: Int, start_minute: Minute, rest: EntryRow }
 
 data EntryView is Json {
   start: Time,
@@ -131,12 +141,12 @@ fn show_timeline(_: SignedIn<Text>, edit tx: Tx, channel_id: Int, period: Period
 
   channel = channels.find(edit tx, channel_id)
   timeline = row.required(
-    tx.one<Timeline>("select * from {Timelines.rows()} where channel_id = {channel.id}")
+    tx.one<Timeline>("select * from {Timelines.readable()} where channel_id = {channel.id}")
   )
   first = period.from?.minute else timeline.start_minute
   end = period.to?.minute else timeline.end_minute
   entries = tx.all<StoredEntry>("""
-    select * from {Entries.rows()}
+    select * from {Entries.readable()}
     where channel_id = {channel.id} and end_minute > {first} and start_minute < {end}
     order by start_minute
     """)
