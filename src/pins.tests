@@ -1,6 +1,8 @@
 import keys
 import tasks
+import server/db { Db }
 import server/scenarios { TestClient }
+import server/test_db
 import ./desk { add_file, evening, line, new_channel, new_source, pin, signed_in, with_server }
 
 with scenarios
@@ -71,6 +73,30 @@ test "pins may touch but not overlap, and can't be empty or past" {
     past = `{"title":"Past","start":"2027-02-28T23:00:00Z","end":"2027-03-01T00:00:00Z"}`
     expect editor.post("{channel}/pins", past).status() == 400
     expect evening(editor, channel) == "18:00 First (pin), 19:00 Second (pin), 20:00 No listing"
+  })
+}
+
+// No route can make pins overlap, so this adds one as another program would.
+test "a merge that would hide a pin saves nothing, until one of the pins is removed" {
+  with_server(() => {
+    editor = signed_in("admin")
+    channel = channel_with_film(editor)
+    id = pin(editor, channel, "Flash", "19:00", "19:10").int_at("id")
+    before = evening(editor, channel)
+    with db.Pool = db.new_pool(), Db = test_db.of_scene() {
+      _ = db.execute("""
+        insert into pin (channel_id, title, start_minute, end_minute)
+        select channel_id, 'Clash', start_minute + 5, end_minute + 5 from pin
+        """) catch e {
+        panic("{e}")
+      }
+    }
+
+    expect editor.post("{channel}/merge", "").status() == 500
+    expect evening(editor, channel) == before
+    expect editor.delete("{channel}/pins/{id}").status() == 204
+    expect evening(editor, channel)
+      == "18:00 Film (feed), 19:05 Clash (pin), 19:15 Film (feed), 21:00 No listing"
   })
 }
 
