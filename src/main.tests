@@ -33,6 +33,29 @@ test "no route lets in a stranger, or an editor who was removed" {
   access_test.run(with_server, set_up_editor, [:shared("/*")])
 }
 
+// The access test can't make an upload work with `replace`, even if its set-up sends one.
+test "neither a stranger nor an editor who was removed can replace a file" {
+  with_server(() => {
+    (removed, admin) = (new_editor("ann"), signed_in("admin"))
+    channel = new_channel(admin, "One")
+    add_file(
+      removed,
+      channel,
+      new_source(admin, channel, "feed"),
+      "a.csv",
+      line("Film", "18:00", "21:00"),
+    )
+    expect admin.delete("/editors/{admin.get("/editors").text_at("items.1.id")}").status() == 204
+
+    files = "{channel}/sources/1/files"
+    for caller in [anonymous(), removed] {
+      expect desk.upload(caller, "{files}?replace=true", [("a.csv", "")]).status() == 401
+    }
+
+    expect admin.get(files).int_at("items.0.listing_count") == 1
+  })
+}
+
 test "text that Postgres can't store is refused" {
   with_server(() => {
     editor = signed_in("admin")
