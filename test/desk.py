@@ -37,10 +37,10 @@ def line(program_id, title, start, end):
     return f"{program_id},{title},{stamp(start)},{stamp(end)}\n".encode()
 
 
-def upload(source, name, lines, status=201):
+def upload(source, name, lines, status=201, query=""):
     head = f'--cut\r\ncontent-disposition: form-data; name="file"; filename="{name}"\r\n\r\nid,title,start,end\n'
     body = head.encode() + b"".join(lines) + b"\r\n--cut--\r\n"
-    return call("POST", f"{source}/files", body, "multipart/form-data; boundary=cut", status)
+    return call("POST", f"{source}/files{query}", body, "multipart/form-data; boundary=cut", status)
 
 
 def upload_in_full_files(source, lines):

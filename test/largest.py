@@ -29,10 +29,16 @@ def run():
 
     # One program for each minute gives the most entries, and the rest are the slowest to merge.
     upload_in_full_files(high, [line(longest("s", 100), longest(str(m), 200), m, m + 1) for m in range(first, last)])
-    upload_in_full_files(low, [
+    long = [
         line(longest(f"{i * 7919 % QUOTA:06}", 100), longest("long", 200), first, last) for i in range(QUOTA - WINDOW)
-    ])
+    ]
+    upload_in_full_files(low, long[1:])
+    upload(low, "one.csv", long[:1])
     assert upload(low, "over.csv", [line("x", "x", first, last)], status=409)["error"] == "quota"
+
+    # A replacement counts in place of the file that it replaces.
+    assert upload(low, "one.csv", long[:2], status=409, query="?replace=true")["error"] == "quota"
+    upload(low, "one.csv", long[:1], query="?replace=true")
 
     # Listings that are past don't count, so a body can be full of the shortest lines.
     past = line("x", "x", 0, 1)
