@@ -5,6 +5,8 @@
 - **How long are "the coming weeks", and when is the night?** The window is 28 days from the last midnight in UTC, and the nightly merge is at 02:00 UTC.
 - **What is a schedule file?** No format is given, so it's CSV.
 - **May pins overlap?** No. The second is refused, so that one editor's correction never silently hides another's.
+- **How long are old files kept?** Until an editor removes them, and there's no limit on past listings, files or channels. Past listings don't slow a merge, but they fill the disk, and removing a source takes about a second for each million, out of the 30 that it's allowed. The nightly run could delete files whose listings are all past.
+- **Should a pin bring in changes that nobody has merged yet?** It does, since adding or removing one merges the channel with its sources as they are now. It could instead keep to the sources of the last merge, which would then have to be saved.
 
 ## Rules that must always hold
 1. Every minute of a channel's window is in exactly one entry of its timeline: no gaps, and no double-booked minutes.

@@ -8,7 +8,7 @@ Postgres 14 or later has to be installed. This builds the server, and runs it at
     export ADMIN_NAME=admin ADMIN_PASSWORD='choose a long password'
     stet run
 
-Those two settings make the first account. In production, also set `DATABASE_URL`, and `HOST`, `PORT` and `HOSTS` as needed, and put TLS in front. Several copies can share a database. One that freezes can hold up the channels that it was changing for two minutes. Merging a channel at its quota, with the longest titles, takes about 5 seconds and 1 GB.
+Those two settings make the first account. In production, also set `DATABASE_URL`, and `HOST`, `PORT` and `HOSTS` as needed, and put TLS in front. Several copies can share a database. One that freezes can hold up the channels that it was changing for two minutes. Merging a channel at its quota, with the longest titles, takes about 5 seconds and 1 GB, and a copy may run four merges at once.
 
 In another terminal, on a new database:
 
@@ -51,7 +51,7 @@ All but `/login` and `/healthz` need the token. A failure is `{"error": code, "m
 
 Channels and files are listed in pages: pass a page's `next` as `?after=`.
 
-**A schedule file** is UTF-8 CSV with the columns `id`, `title`, `start` and `end`, in any order. Other columns are ignored. Times, there and in requests, are RFC 3339 on a whole minute, with any offset, and an end isn't part of its program.
+**A schedule file** is UTF-8 CSV with the columns `id`, `title`, `start` and `end`, in any order. Other columns are ignored, but no two may have the same name. Times, there and in requests, are RFC 3339 on a whole minute, with any offset, and an end isn't part of its program.
 
 **A timeline's entry** has `start`, `end`, `title` and `kind`, which is `feed`, `pin` or `no_listing`. A feed's entry names the `source` that won it. The pieces of one program share its `program_id`, `program_start` and `program_end`. A change to sources, ranks or files shows at the next merge, and until then the timeline says `is_stale`.
 
@@ -74,11 +74,13 @@ Channels and files are listed in pages: pass a page's `next` as `?after=`.
 
 **Proved of the routes** (src/main.stet): all but `/login` and `/healthz` require a sign-in, and only the functions that are listed there write to the app's tables. The compiler refuses any statement that would write a timeline or a pin, so those only change by a merge.
 
-**The proofs stop at SQL.** They don't know what a statement reads or changes. So it's only tested that the queries find the right sources, ranks and listings, that a change touches only its own rows, and that what's stored is what the routes return.
+**The proofs stop at SQL.** They don't know what a statement reads or changes. So it's only tested that the queries find the right sources, ranks and listings, that a change goes to the channel that it names and touches only its own rows, and that what's stored is what the routes return.
 
 **Checked at every save:** the stored entries cover the window with no gap or overlap, each pin has all of its minutes in the window, and each piece lies inside its program. Otherwise nothing is saved. It's only tested that this check passes every valid change.
 
 **Only tested:**
 - src/model.tests compares two channels' timelines, pins, sources and files with a plain model, after each of a drawn series of uploads, replacements, rankings, removals, pins, merges, restarts and nights.
 - Adding a pin, and an upload that replaces files, are each saved whole or not at all under simulated crashes and database faults. Both are also raced against other editors' changes. A run tries a sample of the faults and orders, and `stet test --for 5m` tries more.
+- Every change waits for its channel's lock in the database, and a burst of them leaves connections for reading and for other channels.
+- An upload saves every part of its form, each under exactly the name that was sent, or it's refused.
 - Other tests cover reading files and times, `is_stale`, passwords and sessions, and the nightly job with its retries. test/largest.py runs a channel at its quota of listings through the built program, and test/busy.py merges four such channels at once while editors change others.
