@@ -1,12 +1,7 @@
 # Notes
 
 ## Open questions about the spec
-- **Who wins when one source overlaps itself?** The spec only ranks sources, and rules out the order of uploads. So the program that starts later wins, then the one that ends sooner, then the lesser id and title. A newer file therefore doesn't override an older one by itself: upload it in the older one's place.
-- **How long are "the coming weeks", and when is the night?** The window is 28 days from the last midnight in UTC, and the nightly merge is at 02:00 UTC.
-- **What is a schedule file?** No format is given, so it's CSV.
-- **May pins overlap?** No. The second is refused, so that one editor's correction never silently hides another's.
-- **How long are old files kept?** Until an editor removes them, and there's no limit on past listings, files or channels. Past listings don't slow a merge, but they fill the disk, and removing a source takes about a second for each million, out of the 30 that it's allowed. The nightly run could delete files whose listings are all past.
-- **Should a pin bring in changes that nobody has merged yet?** It does, since adding or removing one merges the channel with its sources as they are now. It could instead keep to the sources of the last merge, which would then have to be saved.
+None.
 
 ## Rules that must always hold
 1. Every minute of a channel's window is in exactly one entry of its timeline: no gaps, and no double-booked minutes.
@@ -16,15 +11,32 @@
 5. Merging the same sources gives the same timeline, whatever order they were uploaded in.
 6. A pin stays on the timeline until an editor removes it or its day has passed, whatever merges run meanwhile.
 7. Only a signed-in editor sees or changes the listings.
+8. No minute shows a listing when a later issue from the same source has that minute in its period.
+9. An issue supersedes nothing outside its period, nothing of another source's, and no pin.
+10. The same files, with the same issue times and periods, give the same timeline in any order of upload.
+
+In rules 2 to 4, a listing doesn't cover a minute at which it's superseded.
 
 ## Other rules
 - All editors share all channels.
+- The window is 28 days from the last midnight in UTC, and the nightly merge is at 02:00 UTC.
 - Changes to one channel take turns, and a server changes four channels at a time. A change that's still waiting at its time limit gets 503, and saves nothing. The limit is 2 minutes for an upload, a pin or a merge, and 30 seconds for the rest.
 - A source belongs to one channel, so a feed that serves several is added to each. A new source is ranked last.
+- Where a source's listings overlap and neither is superseded, the program that starts later wins, then the one that ends sooner, then the lesser id and title.
+- A schedule file is CSV.
 - An upload is saved whole or not at all, and one faulty line refuses it. A time with seconds, or with no offset, is a fault.
 - A file's name says which file it replaces, so one that isn't UTF-8, or has a control character other than a tab, is refused.
-- Removing a source removes its files. Nothing else removes a file, however old it is.
+- A dated file is the source's whole schedule for its period. That runs from its first start to its last end, or is `from` to `to`, widened to take in any listing that sticks out.
+- An upload gets 400 for `from` or `to` without the other or without `issued`, `to` not after `from`, a listing with no minute between them, a dated file with no listings and no `from` and `to`, `issued` more than 24 hours ahead, or an unknown query name. An empty `issued`, `from` or `to` gets 400 too, since it would otherwise be taken as left out.
+- A listing is superseded at each minute in the period of a later-issued file of its source. Undated files are earlier than all dated ones and supersede nothing, and files issued at the same time don't supersede each other.
+- A name is taken only by the source's file with the same issue time, or by its undated file when the upload is undated. `?replace=true` replaces that file alone.
+- A file `is_superseded` when it's dated and later issues together cover its whole period, including any part outside the window.
+- Superseded files are kept, and their listings count toward the quota. Removing a reissue brings back what it superseded, at the next merge.
+- A merge at the quota takes about as long however many issues there are.
+- A file is kept until an editor removes or replaces it, or removes its source, however old it is. There's no limit on past listings, files or channels. Removing a source takes about a second for each million listings.
 - A merge replaces the whole timeline, so days that have passed are no longer shown.
-- A program that a source lists twice, with the same id, title and times, is one program.
+- A program that a source lists twice, with the same id, title, times and issue time, is one program.
+- Pins may not overlap. The second is refused, so that one editor's correction never silently hides another's.
+- Adding or removing a pin merges the channel with its sources as they are now, so it brings in changes that nobody has merged yet.
 - A pin may lie beyond the window, and shows when the window reaches it. One that ended before the window is refused, and a merge deletes those that have.
 - A nightly merge that fails is tried again for a day, and one that was missed runs when the server is back.
