@@ -1,5 +1,5 @@
 // Merges overlapping programs into one timeline. This module reads and saves nothing.
-import ./minutes { Span }
+import ./minutes { Span, covers }
 
 part merge_proofs
 
@@ -15,8 +15,6 @@ pub data Program { origin: Origin, id: Text, title: Text, span: Span }
 pub data Entry { span: Span, program: Program? }
 
 // ## The rules, in the spec's words
-
-pub spec fn covers(span: Span, minute: Int) -> Bool { span.start <= minute < span.end }
 
 pub spec fn outranks(a: Origin, b: Origin) -> Bool {
   :feed(rank_b, _) = b else return false
@@ -143,27 +141,12 @@ fn Program.precedence(self) -> (Int, Int, Int, Str, Str, Str) {
   (rank, -@span.start, @span.end, @id[..], @title[..], source)
 }
 
-// For each minute of the window, returns the position of the program that wins it. Each program is
-// painted over the weaker ones.
+// For each minute of the window, returns the position of the program that wins it.
 fn winners_of(window: Span, ordered: [Program]) -> List<Int> {
   claim result.size == window.end - window.start
   claim every i in 0..result.size { is_first_at(ordered, window.start + i, result[i]) }
 
-  var winners: List<Int> = List.filled(window.length(), ordered.size)
-  for at, program in reverse ordered {
-    // Each minute holds the first of the programs painted so far that covers it.
-    invariant every i in 0..winners.size {
-      at <= winners[i] <= ordered.size
-        and (winners[i] == ordered.size or covers(ordered[winners[i]].span, window.start + i))
-        and every earlier in at..winners[i] { not covers(ordered[earlier].span, window.start + i) }
-    }
-
-    start = max(program.span.start, window.start) - window.start
-    end = min(program.span.end, window.end) - window.start
-    if start < end { winners[start..end].fill(at) }
-  }
-
-  winners
+  minutes.first_covering(window, ordered.map(program => program.span))
 }
 
 // Makes one entry of each run of minutes that have the same winner.

@@ -10,6 +10,8 @@ pub data Span { start: Minute, end: Minute } where start < end
 
 pub fn Span.length(self) -> Int { @end - @start }
 
+pub spec fn covers(span: Span, minute: Int) -> Bool { span.start <= minute < span.end }
+
 const minutes_per_day = 24 * 60
 const window_days = 28
 
@@ -46,4 +48,49 @@ pub Time is FromText {
 // Returns none unless `end` is after `start`.
 pub fn between(start: Time, end: Time) -> Span? {
   if start.minute < end.minute { Span { start: start.minute, end: end.minute } } else { none }
+}
+
+// Whether `at` is the position of the first span that covers the minute, or is just past the last
+// span if none does.
+pub spec fn is_first_to_cover(spans: [Span], minute: Int, at: Int) -> Bool {
+  0 <= at <= spans.size
+    and (at == spans.size or covers(spans[at], minute))
+    and every earlier in 0..at { not covers(spans[earlier], minute) }
+}
+
+const block_minutes = 256
+
+// For each minute of the window, returns the position of the first span that covers it. Each span
+// is painted over the later ones, by whole blocks where it can be, so a long one costs little more
+// than a short one.
+pub fn first_covering(window: Span, spans: [Span]) -> List<Int> {
+  claim result.size == window.end - window.start
+  claim every i in 0..result.size { is_first_to_cover(spans, window.start + i, result[i]) }
+
+  var by_minute: List<Int> = List.filled(window.length(), spans.size)
+  var by_block: List<Int> = List.filled(window.length() / block_minutes + 1, spans.size)
+  for at, span in reverse spans {
+    // Each minute, or its block, holds the first of the spans painted so far that covers it.
+    invariant every i in 0..by_minute.size {
+      first = min(by_minute[i], by_block[i / block_minutes])
+      at <= first <= spans.size
+        and (first == spans.size or covers(spans[first], window.start + i))
+        and every earlier in at..first { not covers(spans[earlier], window.start + i) }
+    }
+
+    start = max(span.start, window.start) - window.start
+    end = min(span.end, window.end) - window.start
+    if start >= end { continue }
+
+    (first_block, end_block) = (start.ceil_div(block_minutes), end / block_minutes)
+    if first_block < end_block {
+      by_minute[start..first_block * block_minutes].fill(at)
+      by_block[first_block..end_block].fill(at)
+      by_minute[end_block * block_minutes..end].fill(at)
+    } else {
+      by_minute[start..end].fill(at)
+    }
+  }
+
+  List.filled_by(by_minute.size, i => min(by_minute[i], by_block[i / block_minutes]))
 }

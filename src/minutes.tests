@@ -23,3 +23,18 @@ test "the window is four weeks from the last midnight" {
   expect window_at(Moment.from_seconds(86_399)) == Span { start: 0, end: 40_320 }
   expect window_at(Moment.from_seconds(86_400)) == Span { start: 1_440, end: 41_760 }
 }
+
+// A minute on or beside the edge of a block.
+type FewBlocks = Int where -1 <= it <= 4
+type Nudge = Int where -1 <= it <= 1
+data Edge { block: FewBlocks, nudge: Nudge }
+
+fn Edge.minute(self) -> Time { Time { minute: 100 + @block * block_minutes + @nudge } }
+
+test "each minute gets the first span that covers it" (edges: List<(Edge, Edge)>, last: Nudge) {
+  window = Span { start: 100, end: 100 + 3 * block_minutes + last }
+  spans = edges.filter_map(((start, end)) => between(start.minute(), end.minute()))
+  expect first_covering(window, spans) == List.filled_by(window.length(), i => {
+    spans.find_where(span => span.start <= 100 + i < span.end) else spans.size
+  })
+}

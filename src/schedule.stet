@@ -3,7 +3,7 @@ import error
 import json { Json }
 import sql { Row }
 import ./merge { Entry, Program }
-import ./minutes { Minute, Span }
+import ./minutes { Minute, Span, covers }
 
 part schedule_rows
 

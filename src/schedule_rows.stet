@@ -67,7 +67,7 @@ fn merged_rows(
   // No gaps, no double-booked minutes, and nothing outside the window.
   claim every minute: Int {
     result.entry_list().count(row => row.key <= minute < row.value.end_minute)
-      == if merge.covers(window, minute) { 1 } else { 0 }
+      == if covers(window, minute) { 1 } else { 0 }
   }
 
   claim every start, row in result { start < row.end_minute }
@@ -83,7 +83,7 @@ fn merged_rows(
   claim every start, row in result {
     every minute in start..row.end_minute {
       every rival in old listed {
-        if merge.covers(rival.span, minute) and not is_pinned(pins, minute) {
+        if covers(rival.span, minute) and not is_pinned(pins, minute) {
           any winner in old listed {
             is_piece_of(start, row, winner) and not merge.outranks(rival.origin, winner.origin)
           }
@@ -115,7 +115,7 @@ fn merged_rows(
   prove every id, pin in pins { programs.has(program_of(id, pin)) }
   prove every minute: Int {
     is_pinned(pins, minute)
-      == any program in programs[(old listed).size..] { merge.covers(program.span, minute) }
+      == any program in programs[(old listed).size..] { covers(program.span, minute) }
   }
 
   prove every program in old listed {
