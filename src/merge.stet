@@ -1,5 +1,6 @@
 // Merges overlapping programs into one timeline. This module reads and saves nothing.
-import ./minutes { Span, covers }
+import ./minutes { Minute, Span, covers }
+import ./reissues { Issue, is_later, latest_first }
 
 part merge_proofs
 
@@ -8,13 +9,27 @@ pub type Rank = Int where it >= 1
 
 pub type Origin = pin | feed(rank: Rank, source: Text)
 
-// `id` is the source's own name for the program, or a pin's id.
-pub data Program { origin: Origin, id: Text, title: Text, span: Span }
+// `id` is the source's own name for the program, or a pin's id. `issued` is its file's.
+pub data Program { origin: Origin, id: Text, title: Text, span: Span, issued: Minute? = none }
+
+// Each source's issues, by its name.
+pub type Issues = Map<Text, List<Issue>>
 
 // A piece of a program, or filler if there's none.
 pub data Entry { span: Span, program: Program? }
 
 // ## The rules, in the spec's words
+
+pub spec fn is_superseded(issues: Issues, program: Program, minute: Int) -> Bool {
+  program.origin is :feed(_, source)
+    and issues.get(source) is some(own)
+    and reissues.supersedes(own, program.issued, minute)
+}
+
+// A listing doesn't cover a minute at which it's superseded.
+pub spec fn still_covers(issues: Issues, program: Program, minute: Int) -> Bool {
+  covers(program.span, minute) and not is_superseded(issues, program, minute)
+}
 
 pub spec fn outranks(a: Origin, b: Origin) -> Bool {
   :feed(rank_b, _) = b else return false
@@ -26,6 +41,7 @@ pub spec fn outranks(a: Origin, b: Origin) -> Bool {
 pub spec fn beats(a: Program, b: Program) -> Bool {
   if outranks(a.origin, b.origin) { return true }
   if outranks(b.origin, a.origin) { return false }
+  if a.issued != b.issued { return is_later(a.issued, b.issued) }
   if a.span.start != b.span.start { return a.span.start > b.span.start }
   if a.span.end != b.span.end { return a.span.end < b.span.end }
   if a.id != b.id { return a.id < b.id }
@@ -33,9 +49,10 @@ pub spec fn beats(a: Program, b: Program) -> Bool {
   a.origin is :feed(_, source_a) and b.origin is :feed(_, source_b) and source_a < source_b
 }
 
-pub spec fn keeps(programs: [Program], program: Program, minute: Int) -> Bool {
-  covers(program.span, minute)
-    and every rival in programs { not (covers(rival.span, minute) and beats(rival, program)) }
+pub spec fn keeps(programs: [Program], issues: Issues, program: Program, minute: Int) -> Bool {
+  still_covers(issues, program, minute) and every rival in programs {
+    not (still_covers(issues, rival, minute) and beats(rival, program))
+  }
 }
 
 pub spec fn total_of_pieces(entries: [Entry], program: Program) -> Int {
@@ -57,7 +74,7 @@ pub spec fn is_in_order_of_time(entries: [Entry]) -> Bool {
 // ## Merging
 
 // Returns the timeline of the window, in order of time.
-pub fn merge(window: Span, programs: [Program]) -> List<Entry> {
+pub fn merge(window: Span, programs: [Program], issues: Issues) -> List<Entry> {
   // No gaps, no double-booked minutes, and nothing outside the window.
   claim every minute: Int {
     result.count(entry => covers(entry.span, minute)) == if covers(window, minute) { 1 } else { 0 }
@@ -69,10 +86,17 @@ pub fn merge(window: Span, programs: [Program]) -> List<Entry> {
   claim every entry in result {
     every minute in entry.span.start..entry.span.end {
       every rival in programs {
-        if covers(rival.span, minute) {
+        if still_covers(issues, rival, minute) {
           entry.program is some(winner) and not outranks(rival.origin, winner.origin)
         }
       }
+    }
+  }
+
+  // No minute shows a listing that's superseded there.
+  claim every entry in result {
+    every minute in entry.span.start..entry.span.end {
+      if entry.program is some(program) { not is_superseded(issues, program, minute) }
     }
   }
 
@@ -87,19 +111,20 @@ pub fn merge(window: Span, programs: [Program]) -> List<Entry> {
 
   // A program's pieces add up to exactly the minutes that it kept.
   claim every program in programs {
-    total_of_pieces(result, program)
-      == range_list(window.start, window.end).count(minute => keeps(programs, program, minute))
+    total_of_pieces(result, program) == range_list(window.start, window.end)
+      .count(minute => keeps(programs, issues, program, minute))
   }
 
   ordered = by_precedence(programs)
-  winners = winners_of(window, ordered)
+  winners = winners_of(window, ordered, issues)
   prove every program in programs {
     minutes_won(window.start, window.end, ordered, winners, program)
-      == range_list(window.start, window.end).count(minute => keeps(programs, program, minute))
+      == range_list(window.start, window.end)
+        .count(minute => keeps(programs, issues, program, minute))
   } by {
     prove every minute in window.start..window.end {
       is_won_by(ordered, winners, minute - window.start, program)
-        == keeps(programs, program, minute)
+        == keeps(programs, issues, program, minute)
     }
   }
 
@@ -107,8 +132,13 @@ pub fn merge(window: Span, programs: [Program]) -> List<Entry> {
 
   // An entry's program won its first and last minutes, so it covers both.
   prove every entry in entries {
-    is_first_at(ordered, entry.span.start, winners[entry.span.start - window.start])
-      and is_first_at(ordered, entry.span.end - 1, winners[entry.span.end - 1 - window.start])
+    is_first_at(ordered, issues, entry.span.start, winners[entry.span.start - window.start])
+      and is_first_at(
+        ordered,
+        issues,
+        entry.span.end - 1,
+        winners[entry.span.end - 1 - window.start],
+      )
       and entry.program == ordered.get(winners[entry.span.start - window.start])
       and entry.program == ordered.get(winners[entry.span.end - 1 - window.start])
   }
@@ -116,10 +146,22 @@ pub fn merge(window: Span, programs: [Program]) -> List<Entry> {
   entries
 }
 
-// The order that programs were uploaded in makes no difference.
-pub proof fn order_is_ignored(window: Span, programs: [Program], shuffled: [Program]) {
-  require is_permutation(programs, shuffled)
-  claim merge(window, programs) == merge(window, shuffled)
+pub spec fn are_reordered(issues: Issues, others: Issues) -> Bool {
+  every source: Text {
+    is_permutation(issues.get(source) else [], others.get(source) else [])
+  }
+}
+
+// The order that programs and issues were uploaded in makes no difference.
+pub proof fn order_is_ignored(
+  window: Span,
+  programs: [Program],
+  shuffled: [Program],
+  issues: Issues,
+  shuffled_issues: Issues,
+) {
+  require is_permutation(programs, shuffled), are_reordered(issues, shuffled_issues)
+  claim merge(window, programs, issues) == merge(window, shuffled, shuffled_issues)
 
   permutation_sorted(by_precedence(programs), by_precedence(shuffled), (a, b) => beats(a, b))
 }
@@ -131,22 +173,48 @@ fn by_precedence(programs: [Program]) -> List<Program> {
 }
 
 // The least of these wins a minute. Only equal programs tie, so the order that they came in never
-// decides. Within a source, the later start wins, so that a short insert cuts into a long program.
-fn Program.precedence(self) -> (Int, Int, Int, Str, Str, Str) {
+// decides. Within an issue, the later start wins, so that a short insert cuts into a long program.
+fn Program.precedence(self) -> (Int, Int, Int, Int, Str, Str, Str) {
   (rank, source) = match @origin {
     :pin => (0, "")
     :feed(rank, source) => (Int(rank), source[..])
   }
 
-  (rank, -@span.start, @span.end, @id[..], @title[..], source)
+  (rank, latest_first(@issued), -@span.start, @span.end, @id[..], @title[..], source)
 }
 
-// For each minute of the window, returns the position of the program that wins it.
-fn winners_of(window: Span, ordered: [Program]) -> List<Int> {
+// For each minute of the window, returns the position of the program that wins it. Each source is
+// painted over the weaker ones. Programs aren't cut into pieces first, since a few thousand short
+// issues could cut each of them a few thousand times.
+fn winners_of(window: Span, ordered: [Program], issues: Issues) -> List<Int> {
+  proved require is_ordered(ordered)
   claim result.size == window.end - window.start
-  claim every i in 0..result.size { is_first_at(ordered, window.start + i, result[i]) }
+  claim every i in 0..result.size { is_first_at(ordered, issues, window.start + i, result[i]) }
 
-  minutes.first_covering(window, ordered.map(program => program.span))
+  var winners: List<Int> = List.filled(window.length(), ordered.size), end = ordered.size
+  while end > 0 {
+    origin = ordered[end - 1].origin
+    var start = end - 1
+    while start > 0 and ordered[start - 1].origin == origin { start -= 1 }
+
+    firsts = minutes.first_covering(window, ordered[start..end].map(program => program.span))
+    latest = reissues.latest_issued(window, issues_of(issues, origin))
+    for i, first in firsts {
+      // A source's latest issue comes first, so if this program is superseded, so are the rest.
+      at = start + first
+      if at < end and latest_first(ordered[at].issued) <= latest_first(latest[i]) {
+        winners[i] = at
+      }
+    }
+
+    end = start
+  }
+
+  winners
+}
+
+fn issues_of(issues: Issues, origin: Origin) -> [Issue] {
+  if origin is :feed(_, source) and issues.get(source) is some(own) { own } else { [] }
 }
 
 // Makes one entry of each run of minutes that have the same winner.

@@ -11,8 +11,8 @@ fn pinned(title: Str, start: Int, end: Int) -> Program {
 }
 
 // The first 100 minutes, merged.
-fn merged(programs: [Program]) -> Text {
-  merge(span(0, 100), programs)
+fn merged(programs: [Program], issues: Issues = Map()) -> Text {
+  merge(span(0, 100), programs, issues)
     .map(entry => "{entry.span.start}-{entry.span.end} {entry.program?.title else "none"}")
     .join(", ")
 }
@@ -21,7 +21,7 @@ expect merged([]) == "0-100 none"
 
 test "a higher source splits a lower program, and the pieces keep its identity" {
   (film, news) = (listed(2, "Film", 10, 90), listed(1, "News", 40, 50))
-  expect merge(span(0, 100), [film, news]) == [
+  expect merge(span(0, 100), [film, news], Map()) == [
     Entry { span: span(0, 10), program: none },
     Entry { span: span(10, 40), program: film },
     Entry { span: span(40, 50), program: news },
@@ -58,20 +58,87 @@ test "within a source, the later start wins, then the earlier end, then the less
   expect merged([listed(1, "B", 0, 100), listed(1, "A", 0, 100)]) == "0-100 A"
 }
 
-// Few ranks and times, so that programs often overlap and tie. Rank 0 stands for a pin.
+fn reissued(issued: Int, program: Program) -> Program { Program { ..program, issued } }
+
+// Each issue is its source's rank, its issue time, and its period's start and end.
+fn by_source(dated: [(Int, Int, Int, Int)]) -> Issues {
+  var issues = Issues()
+  for (rank, issued, start, end) in dated {
+    issues.get_or_insert("source {rank}", []).push(Issue { issued, period: span(start, end) })
+  }
+
+  issues
+}
+
+test "a superseded minute goes to the later issue, then to a lower source, then to filler" {
+  (film, news) = (listed(1, "Film", 0, 100), reissued(7, listed(1, "News", 20, 30)))
+  expect merged([film, news, listed(2, "Repeat", 0, 40)], by_source([(1, 7, 20, 50)]))
+    == "0-20 Film, 20-30 News, 30-40 Repeat, 40-50 none, 50-100 Film"
+}
+
+test "an issue supersedes no pin, no other source and no file of its own time" {
+  film = reissued(7, listed(1, "Film", 0, 100))
+  expect merged([film, pinned("Fix", 0, 10)], by_source([
+    (1, 7, 0, 100),
+    (1, 7, 0, 50),
+    (2, 8, 0, 100),
+  ])) == "0-10 Fix, 10-100 Film"
+}
+
+test "an undated file is earlier than the earliest issue" {
+  expect merged([listed(1, "Film", 0, 100)], by_source([(1, -1_036_120_320, 50, 200)]))
+    == "0-50 Film, 50-100 none"
+}
+
+// Few ranks and times, so that programs often overlap and tie. Rank 0 stands for a pin. A sketch
+// with an issue time is a dated file, whose period has a margin on each side of its one program.
 type FewRanks = Int where 0 <= it <= 3
 type FewMinutes = Int where 0 <= it <= 24
-data Sketch { rank: FewRanks, start: FewMinutes, extra_length: FewMinutes, is_news: Bool }
+type FewIssues = Int where -1 <= it <= 1
+
+data Sketch {
+  rank: FewRanks,
+  start: FewMinutes,
+  extra_length: FewMinutes,
+  is_news: Bool,
+  issued: FewIssues?,
+  margin: FewRanks,
+}
 
 fn Sketch.program(self) -> Program {
   title = if @is_news { "News" } else { "Film" }
   end = @start + 1 + @extra_length
-  if @rank == 0 { pinned(title, @start, end) } else { listed(@rank, title, @start, end) }
+  if @rank == 0 { return pinned(title, @start, end) }
+  program = listed(@rank, title, @start, end)
+  if @issued is some(issued) { reissued(issued, program) } else { program }
+}
+
+fn Sketch.is_within(self, margin: Int, minute: Int) -> Bool {
+  @start - margin <= minute <= @start + @extra_length + margin
+}
+
+fn merge_of(sketches: [Sketch]) -> List<Entry> {
+  dated = sketches.filter_map(one => {
+    (
+      Int(one.rank),
+      Int(try one.issued),
+      one.start - one.margin,
+      one.start + 1 + one.extra_length + one.margin,
+    )
+  })
+
+  merge(span(5, 30), sketches.map(one => one.program()), by_source(dated))
 }
 
 // A plain model, which narrows the candidates for one minute a rule at a time.
 fn winner_at(sketches: [Sketch], minute: Int) -> Program? {
-  var left = sketches.filter(one => one.start <= minute <= one.start + one.extra_length)
+  var left = sketches.filter(one => one.is_within(0, minute))
+  for other in sketches {
+    if other.rank > 0 and other.issued is some(later) and other.is_within(other.margin, minute) {
+      left.retain(one => one.rank != other.rank or (one.issued is some(own) and own >= later))
+    }
+  }
+
   best_rank = try left.map(one => one.rank).min()
   left.retain(one => one.rank == best_rank)
   latest_start = try left.map(one => one.start).max()
@@ -82,7 +149,7 @@ fn winner_at(sketches: [Sketch], minute: Int) -> Program? {
 }
 
 test "matches a plain model, and splits a program only where it loses" (sketches: List<Sketch>) {
-  entries = merge(span(5, 30), sketches.map(one => one.program()))
+  entries = merge_of(sketches)
   var minute = 5
   for at, entry in entries {
     expect entry.span.start == minute
@@ -96,9 +163,8 @@ test "matches a plain model, and splits a program only where it loses" (sketches
   expect minute == 30
 }
 
-test "any order of the same programs gives the same timeline" (sketches: List<Sketch>, seed: u64) {
-  programs = sketches.map(one => one.program())
-  var shuffled = copy programs, rng = random.new(seed)
+test "any order of the same files gives the same timeline" (sketches: List<Sketch>, seed: u64) {
+  var shuffled = copy sketches, rng = random.new(seed)
   rng.shuffle(edit shuffled)
-  expect merge(span(5, 30), shuffled) == merge(span(5, 30), programs)
+  expect merge_of(shuffled) == merge_of(sketches)
 }

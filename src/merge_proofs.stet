@@ -1,12 +1,12 @@
 // The terms that only the proofs in merge.stet need.
 part of merge
 
-// Whether `at` is the position of the first program that covers the minute, or is just past the
-// last program if none does.
-spec fn is_first_at(ordered: [Program], minute: Int, at: Int) -> Bool {
+// Whether `at` is the position of the first program that still covers the minute, or is just past
+// the last program if none does.
+spec fn is_first_at(ordered: [Program], issues: Issues, minute: Int, at: Int) -> Bool {
   0 <= at <= ordered.size
-    and (at == ordered.size or covers(ordered[at].span, minute))
-    and every earlier in 0..at { not covers(ordered[earlier].span, minute) }
+    and (at == ordered.size or still_covers(issues, ordered[at], minute))
+    and every earlier in 0..at { not still_covers(issues, ordered[earlier], minute) }
 }
 
 spec fn is_ordered(programs: [Program]) -> Bool {

@@ -2,7 +2,7 @@
 import error
 import json { Json }
 import sql { Row }
-import ./merge { Entry, Program }
+import ./merge { Entry, Issues, Program }
 import ./minutes { Minute, Span, covers }
 
 part schedule_rows
@@ -51,6 +51,7 @@ pub fn Schedule.update(
   change: PinChange?,
   window: Span,
   take listed: List<Program>,
+  issues: Issues,
   revision: Int,
   now: Moment,
 ) {
@@ -77,7 +78,7 @@ pub fn Schedule.update(
   }
 
   // The timeline is the merge of what's listed and of the pins that are left.
-  claim if succeeds { @is_merge_of(window, old listed) }
+  claim if succeeds { @is_merge_of(window, old listed, issues) }
 
   match change {
     some(:add(id, pin)) => @add_pin(id, pin, window)
@@ -85,7 +86,7 @@ pub fn Schedule.update(
     none => {}
   }
 
-  @remerge(window, listed, revision, now)
+  @remerge(window, listed, issues, revision, now)
 }
 
 // Whether the pin isn't past, shares no minute with another, and is within the quota.
@@ -152,6 +153,7 @@ fn Schedule.remerge(
   edit self,
   window: Span,
   take listed: List<Program>,
+  issues: Issues,
   revision: Int,
   now: Moment,
 ) {
@@ -160,10 +162,10 @@ fn Schedule.remerge(
     if pin.end_minute > window.start { @pins.get(id) == some(pin) }
   }
 
-  claim @is_merge_of(window, old listed)
+  claim @is_merge_of(window, old listed, issues)
 
   @pins.retain((_, pin) => pin.end_minute > window.start)
-  @entries = merged_rows(window, listed, @pins)
+  @entries = merged_rows(window, listed, issues, @pins)
   @timeline = Timeline {
     start_minute: window.start,
     end_minute: window.end,
@@ -172,11 +174,11 @@ fn Schedule.remerge(
   }
 }
 
-spec fn Schedule.is_merge_of(self, window: Span, listed: List<Program>) -> Bool {
+spec fn Schedule.is_merge_of(self, window: Span, listed: List<Program>, issues: Issues) -> Bool {
   @timeline is some(timeline)
     and timeline.start_minute == window.start
     and timeline.end_minute == window.end
-    and identical(@entries, merged_rows(window, listed, @pins))
+    and identical(@entries, merged_rows(window, listed, issues, @pins))
 }
 
 // A change that leaves this false isn't saved.

@@ -31,7 +31,7 @@ test "a timeline that hides any of a pin can't be saved" {
   saved.add_pin(1, pin_at(-5, 10), window)
   saved.add_pin(2, pin_at(90, 110), window)
   saved.add_pin(3, pin_at(110, 120), window)
-  saved.remerge(window, [], 0, Moment.epoch())
+  saved.remerge(window, [], Map(), 0, Moment.epoch())
   expect saved.is_valid() and saved.entries.size == 3
 
   saved.pins[4] = each(pin_at(10, 90), pin_at(50, 60), pin_at(5, 20))
@@ -75,6 +75,7 @@ test "the check at every save refuses nothing that `update` leaves" (steps: List
       change,
       Span { start: today, end: today + 8 },
       listed,
+      Map(),
       0,
       Moment.epoch(),
     ) catch _ {}

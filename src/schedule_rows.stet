@@ -62,6 +62,7 @@ spec fn has_one_rank(listed: [Program], program: Program) -> Bool {
 fn merged_rows(
   window: Span,
   take listed: List<Program>,
+  issues: Issues,
   pins: Map<Int, Pin>,
 ) -> Map<Int, EntryRow> {
   // No gaps, no double-booked minutes, and nothing outside the window.
@@ -83,7 +84,7 @@ fn merged_rows(
   claim every start, row in result {
     every minute in start..row.end_minute {
       every rival in old listed {
-        if covers(rival.span, minute) and not is_pinned(pins, minute) {
+        if merge.still_covers(issues, rival, minute) and not is_pinned(pins, minute) {
           any winner in old listed {
             is_piece_of(start, row, winner) and not merge.outranks(rival.origin, winner.origin)
           }
@@ -96,8 +97,9 @@ fn merged_rows(
   claim every program in old listed {
     if has_one_rank(old listed, program) {
       result.entry_list().sum(row => length_if_piece(row.key, row.value, program))
-        == range_list(window.start, window.end)
-          .count(minute => merge.keeps(old listed, program, minute) and not is_pinned(pins, minute))
+        == range_list(window.start, window.end).count(
+          minute => merge.keeps(old listed, issues, program, minute) and not is_pinned(pins, minute)
+        )
     }
   }
 
@@ -109,7 +111,7 @@ fn merged_rows(
   }
 
   programs = with_pins(listed, pins)
-  entries = merge.merge(window, programs)
+  entries = merge.merge(window, programs, issues)
   rows = rows_of(entries)
   prove every program in old listed { programs.has(program) }
   prove every id, pin in pins { programs.has(program_of(id, pin)) }
@@ -128,8 +130,8 @@ fn merged_rows(
   prove every program in old listed {
     if has_one_rank(old listed, program) {
       every minute: Int {
-        merge.keeps(programs, program, minute)
-          == (merge.keeps(old listed, program, minute) and not is_pinned(pins, minute))
+        merge.keeps(programs, issues, program, minute)
+          == (merge.keeps(old listed, issues, program, minute) and not is_pinned(pins, minute))
       }
     }
   }
@@ -137,17 +139,26 @@ fn merged_rows(
   rows
 }
 
-// The order that programs were uploaded or fetched in makes no difference.
+// The order that programs and issues were uploaded or fetched in makes no difference.
 pub proof fn order_is_ignored(
   window: Span,
   listed: List<Program>,
   shuffled: List<Program>,
+  issues: Issues,
+  shuffled_issues: Issues,
   pins: Map<Int, Pin>,
 ) {
-  require is_permutation(listed, shuffled)
-  claim merged_rows(window, listed, pins) == merged_rows(window, shuffled, pins)
+  require is_permutation(listed, shuffled), merge.are_reordered(issues, shuffled_issues)
+  claim merged_rows(window, listed, issues, pins)
+    == merged_rows(window, shuffled, shuffled_issues, pins)
 
-  merge.order_is_ignored(window, with_pins(listed, pins), with_pins(shuffled, pins))
+  merge.order_is_ignored(
+    window,
+    with_pins(listed, pins),
+    with_pins(shuffled, pins),
+    issues,
+    shuffled_issues,
+  )
 }
 
 fn with_pins(take listed: List<Program>, pins: Map<Int, Pin>) -> List<Program> {

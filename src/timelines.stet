@@ -49,7 +49,7 @@ fn tables_of(edit saved: Schedule, edit group: db_group.Tables) {
 // The one way to write a timeline or its pins.
 pub fn edit_and_remerge(edit tx: Tx, channel: Locked, change: PinChange?) -> Schedule {
   // It makes the change that it was given, and merges all that it fetched for today's window.
-  claim before Schedule.update(_, made, span, programs, _, moment) {
+  claim before Schedule.update(_, made, span, programs, _, _, moment) {
     made == change
       and Clock.now returned moment
       and span == minutes.window_at(moment)
@@ -64,12 +64,12 @@ pub fn edit_and_remerge(edit tx: Tx, channel: Locked, change: PinChange?) -> Sch
   key = db_group.key(["{channel.id}"])
   (_, saved) = db_group.update(edit tx, key, Schedule {}, tables_of, Schedule.is_valid, current => {
     // Nothing else edits what's saved, so `update`'s claims hold of it.
-    claim before Schedule.update(loaded, _, _, _, _, _) { identical(loaded, old current) }
+    claim before Schedule.update(loaded, _, _, _, _, _, _) { identical(loaded, old current) }
     claim if succeeds {
-      any Schedule.update(left, _, _, _, _, _) returned _ { identical(left, current) }
+      any Schedule.update(left, _, _, _, _, _, _) returned _ { identical(left, current) }
     }
 
-    current.update(change, window, listed, channel.revision, now)
+    current.update(change, window, listed, Map(), channel.revision, now)
   })
 
   saved
