@@ -89,5 +89,21 @@ pub Migrations is db.Schema {
         """,
     ),
     jobs_sql.create_calls_table,
+    // An older build would show superseded listings, so it must not start.
+    db.step(
+      "date_schedule_file",
+      """
+        alter table schedule_file
+          add column issued_minute bigint,
+          add column from_minute bigint,
+          add column to_minute bigint check (to_minute > from_minute),
+          add check (num_nulls(issued_minute, from_minute, to_minute) in (0, 3)),
+          drop constraint schedule_file_source_id_name_key,
+          add unique (source_id, name, issued_minute);
+        create unique index undated_file_by_name on schedule_file (source_id, name)
+          where issued_minute is null;
+        create index issue_by_source on schedule_file (source_id, to_minute)
+        """,
+    ).block_rollback(),
   ]
 }

@@ -50,6 +50,14 @@ pub fn line(title: Str, start: Str, end: Str) -> Text {
   "{title.lower_ascii()},{title},2027-03-02T{start}:00Z,2027-03-02T{end}:00Z\n"
 }
 
+// Three past issue times, in order.
+pub const mon: Str = "2027-02-22T06:00:00Z"
+pub const tue: Str = "2027-02-23T06:00:00Z"
+pub const wed: Str = "2027-02-24T06:00:00Z"
+
+// The rest of an upload's query, for a period on 2027-03-02.
+pub fn period(from: Str, to: Str) -> Text { "&from=2027-03-02T{from}:00Z&to=2027-03-02T{to}:00Z" }
+
 // Each file is a name, and the lines after the header.
 pub fn upload(editor: TestClient, path: Str, files: [(Text, Text)]) -> Reply {
   contents = files.map(file => "id,title,start,end\n{file.1}")

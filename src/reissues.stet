@@ -36,3 +36,25 @@ pub fn latest_issued(window: Span, issues: [Issue]) -> List<Minute?> {
   firsts = minutes.first_covering(window, ordered.map(issue => issue.period))
   firsts.map(at => ordered.get(at)?.issued)
 }
+
+// Returns the span that was declared, if any, widened to take in all of a file's listings.
+pub fn period_of(declared: Span?, listed: [Span]) -> Span? {
+  claim (result is none) == (declared is none and listed.is_empty())
+  claim if result is some(period) {
+    (every span in listed { period.start <= span.start and span.end <= period.end })
+      and if declared is some(span) { period.start <= span.start and span.end <= period.end }
+  }
+
+  // It's no wider than that takes.
+  claim if result is some(period) {
+    (declared?.start == some(period.start) or any span in listed { span.start == period.start })
+      and (declared?.end == some(period.end) or any span in listed { span.end == period.end })
+  }
+
+  var period = declared else try listed.first()
+  for span in listed {
+    period = Span { start: min(period.start, span.start), end: max(period.end, span.end) }
+  }
+
+  period
+}

@@ -19,7 +19,8 @@ const columns: List<Text> = ["id", "title", "start", "end"]
 const max_columns = 1_000
 
 // Fails with 400 at the first fault, since a file with a line left out would show false gaps.
-pub fn parse(content: [u8]) -> List<Listing> {
+// `declared` is the upload's `from` and `to`, if it has them.
+pub fn parse(content: [u8], declared: Span? = none) -> List<Listing> {
   text = content.utf8() else fail error.bad_request("the file isn't UTF-8")
   var reader = csv.named_reader(text, ',', max_columns) catch e { fail e.error() }
   if not columns.all(column => reader.names.has(column)) {
@@ -31,6 +32,10 @@ pub fn parse(content: [u8]) -> List<Listing> {
     line = reader.decode<Line>() catch e { fail e.error() }
     span = minutes.between(line.start, line.end)
       else fail error.bad_request("end: must be after start, on line {reader.line}")
+    if declared is some(period) and (span.end <= period.start or period.end <= span.start) {
+      fail error.bad_request("the listing has no minute between from and to, on line {reader.line}")
+    }
+
     listings.push(Listing { id: line.id, title: line.title, span })
   }
 

@@ -3,6 +3,7 @@ import error
 import json { Json }
 import multipart
 import sql { Row }
+import url
 import server/db { Page, Tx }
 import server/http { Created, Request, SignedIn }
 import server/owned
@@ -11,16 +12,29 @@ import server/tables
 import server/verbs { Verbs }
 import ./channels { Locked, Name }
 import ./merge { Program }
-import ./minutes { Minute, Span }
+import ./minutes { Minute, Span, Time }
+import ./reissues { Issue }
 import ./schedule_file { Listing }
 import ./sources { Source }
 
 // This bounds the work of a merge, so listings that ended before the window don't count.
 const max_upcoming_listings = 100_000
 
+// A mistyped year would silence every real reissue.
+const max_hours_ahead = 24
+
 const upload_limits = http.Options { max_body: 20 << 20, cpu: 10s, time_limit: 2m }
 
-data File is Json, Row { id: Int, name: Text, listing_count: Int, uploaded_at: Moment }
+// A dated file has all three minutes, and an undated one has none.
+data File is Row {
+  id: Int,
+  name: Text,
+  listing_count: Int,
+  uploaded_at: Moment,
+  issued_minute: Minute? = none,
+  from_minute: Minute? = none,
+  to_minute: Minute? = none,
+}
 
 type Files {}
 Files is tables.Shared { name = "schedule_file" }
@@ -124,20 +138,87 @@ fn programs_of(source: Source, take listings: List<ListingRow>) -> List<Program>
   programs
 }
 
+data FileView is Json {
+  id: Int,
+  name: Text,
+  listing_count: Int,
+  uploaded_at: Moment,
+  issued: Time?,
+  from: Time?,
+  to: Time?,
+}
+
+fn File.view(self) -> FileView {
+  FileView {
+    id: @id,
+    name: @name,
+    listing_count: @listing_count,
+    uploaded_at: @uploaded_at,
+    issued: @issued_minute.map(minute => Time { minute }),
+    from: @from_minute.map(minute => Time { minute }),
+    to: @to_minute.map(minute => Time { minute }),
+  }
+}
+
 fn list_files(
   _: SignedIn<Text>,
   edit tx: Tx,
   channel_id: Int,
   source_id: Int,
   paging: owned.Wanted<100>,
-) -> Page<File> {
+) -> Page<FileView> {
   source = sources.find(edit tx, channel_id, source_id)
-  tx.page<File>(Files.rows().where("source_id = {source.id}"), "id", paging.page())
+  page = tx.page<File>(Files.rows().where("source_id = {source.id}"), "id", paging.page())
+  Page { items: page.items.map(file => file.view()), next: page.next }
 }
 
-data UploadOptions is http.Query { replace: Bool = false }
-data Uploaded is Json { items: List<File> }
-data ParsedFile { name: Name, listings: List<Listing> }
+data UploadOptions {
+  replace: Bool = false,
+  issued: Time? = none,
+  from: Time? = none,
+  to: Time? = none,
+}
+
+// An empty or misspelled `issued` would leave the file undated, so both are refused.
+UploadOptions is http.Query { null_is_none = false }
+const option_names: List<Text> = ["replace", "issued", "from", "to"]
+
+fn check_option_names(request: Request) {
+  query = request.target().cut('?').1 else return
+  if not url.parse_query(query).all(param => option_names.has(param.name)) {
+    fail error.bad_request("the query can only have replace, issued, from and to")
+  }
+}
+
+// When the form's files were issued, and their `from` and `to`.
+data Dating { issued: Minute, declared: Span? }
+
+// Returns none for an undated upload.
+fn UploadOptions.dating(self, now: Moment) -> Dating? {
+  declared: Span? = match (@from, @to) {
+    (none, none) => none
+    (some(from), some(to)) =>
+      minutes.between(from, to) else fail error.bad_request("to: must be after from")
+    else => fail error.bad_request("from and to must be given together")
+  }
+
+  if @issued is none and declared is not none { fail error.bad_request("from and to need issued") }
+  issued = try @issued
+  if Moment.from_seconds(issued.minute * 60) > now + 1h * max_hours_ahead {
+    fail error.bad_request("issued: can't be more than {max_hours_ahead} hours ahead")
+  }
+
+  Dating { issued: issued.minute, declared }
+}
+
+fn Dating.issue_of(self, listings: [Listing]) -> Issue {
+  period = reissues.period_of(@declared, listings.map(listing => listing.span))
+    else fail error.bad_request("a dated file with no listings needs from and to")
+  Issue { issued: @issued, period }
+}
+
+data Uploaded is Json { items: List<FileView> }
+data ParsedFile { name: Name, listings: List<Listing>, issue: Issue? }
 
 // Saves all of the form's files, or none.
 fn upload(
@@ -148,7 +229,9 @@ fn upload(
   options: UploadOptions,
   form: multipart.Form,
 ) -> Created<Uploaded> {
-  files = request.compute(() => parse_files(form))
+  check_option_names(request)
+  dating = options.dating(Clock.now())
+  files = request.compute(() => parse_files(form, dating))
   Created(channels.change(channel_id, (tx, channel) => {
     channels.mark_stale(edit tx, channel)
     source = sources.find(edit tx, channel.id, source_id)
@@ -156,20 +239,21 @@ fn upload(
     for file in files {
       // Only on request, or two weeks' files that share a name would lose one, by upload order.
       if options.replace {
-        tx.execute(
-          "delete from {Files.rows()} where source_id = {source.id} and name = {file.name}"
-        )
+        tx.execute("""
+          delete from {Files.rows()} where source_id = {source.id} and name = {file.name}
+          and issued_minute is not distinct from {file.issue?.issued}
+          """)
       }
 
       items.push(add_file(edit tx, source.id, file))
     }
 
     check_quota(edit tx, channel)
-    Uploaded { items }
+    Uploaded { items: items.map(file => file.view()) }
   }))
 }
 
-fn parse_files(form: multipart.Form) -> List<ParsedFile> {
+fn parse_files(form: multipart.Form, dating: Dating?) -> List<ParsedFile> {
   // A part with no file name is read as a field, even if it's a schedule.
   if not form.fields.all.is_empty() {
     fail error.bad_request("each part of the form must be a file with a name")
@@ -190,8 +274,9 @@ fn parse_files(form: multipart.Form) -> List<ParsedFile> {
       fail error.bad_request("file {at + 1}: an earlier one has the same name")
     }
 
-    listings = schedule_file.parse(file.content) catch e { fail in_file(e, name) }
-    parsed.push(ParsedFile { name, listings })
+    listings = schedule_file.parse(file.content, dating?.declared) catch e { fail in_file(e, name) }
+    issue = dating.map(dated => dated.issue_of(listings)) catch e { fail in_file(e, name) }
+    parsed.push(ParsedFile { name, listings, issue })
   }
 
   parsed
@@ -206,9 +291,11 @@ fn in_file(take fault: error.Error, name: Str) -> error.Error {
 
 fn add_file(edit tx: Tx, source_id: Int, file: ParsedFile) -> File {
   added = tx.execute_one<File>("""
-    insert into {Files.rows()} (source_id, name, listing_count)
-    values ({source_id}, {file.name}, {file.listings.size})
-    on conflict (source_id, name) do nothing returning *
+    insert into {Files.rows()} (source_id, name, listing_count, issued_minute, from_minute, to_minute)
+    values (
+      {source_id}, {file.name}, {file.listings.size},
+      {file.issue?.issued}, {file.issue?.period.start}, {file.issue?.period.end})
+    on conflict do nothing returning *
     """)
     else fail error.conflict(
       "The source already has a file of that name. Add ?replace=true to replace it.",

@@ -2,7 +2,7 @@ import keys
 import tasks
 import server/scenarios { TestClient }
 import server/test_db
-import ./desk { evening, line, new_channel, new_source, signed_in, with_server }
+import ./desk { evening, line, mon, new_channel, new_source, period, signed_in, tue, with_server }
 
 with scenarios
 with Keys, keys.KeyChecks = desk.fake_keys()
@@ -69,6 +69,111 @@ test "an upload with a fault saves nothing, and says where the fault is" {
 
     listed = editor.get(files)
     expect listed.int_at("items.size") == 1 and listed.int_at("items.0.listing_count") == 1
+  })
+}
+
+fn new_files(editor: TestClient) -> Text {
+  channel = new_channel(editor, "One")
+  "{channel}/sources/{new_source(editor, channel, "feed")}/files"
+}
+
+test "a dated file shows its issue time and its own period, and an undated one shows neither" {
+  with_server(() => {
+    editor = signed_in("admin")
+    files = new_files(editor)
+    (news, film) = (line("News", "18:00", "19:00"), line("Film", "20:15", "21:45"))
+    replies = [
+      desk.upload(editor, "{files}?issued={mon}", [("a.csv", film + news), ("b.csv", news)]),
+      desk.upload(editor, "{files}?issued={mon}{period("18:59", "20:16")}", [
+        ("c.csv", news),
+        ("d.csv", film),
+        ("e.csv", ""),
+      ]),
+      desk.upload(editor, files, [("f.csv", news)]),
+    ]
+
+    listed = editor.get(files)
+    periods = List.filled_by(5, i => {
+      expect listed.text_at("items.{i}.issued") == mon
+      "{listed.text_at("items.{i}.from")[11..16]}-{listed.text_at("items.{i}.to")[11..16]}"
+    })
+
+    expect periods.join(" ") == "18:00-21:45 18:00-19:00 18:00-20:16 18:59-21:45 18:59-20:16"
+    expect not replies[2].body.contains(each(`"issued"`, `"from"`, `"to"`))
+    expect replies.map(reply => reply.json_at("items.0"))
+      == [0, 2, 5].map(i => listed.json_at("items.{i}"))
+  })
+}
+
+test "an upload that's dated wrongly gets 400, and saves nothing" {
+  with_server(() => {
+    editor = signed_in("admin")
+    files = new_files(editor)
+    news = line("News", "18:00", "19:00")
+    faulty: List<Text> = [
+      period("18:00", "19:00"),
+      "issued={mon}&from=2027-03-02T18:00:00Z",
+      "issued={mon}&to=2027-03-02T19:00:00Z",
+      "issued={mon}{period("18:00", "18:00")}",
+      "issued={mon}{period("19:00", "18:00")}",
+      "issued={mon}{period("17:00", "18:00")}",
+      "issued=2027-03-02T10:00:00Z",
+      "issued=2027-03-02T09:01:00Z",
+      "issued=2027-02-22T06:00:30Z",
+      "issued=2027-02-22",
+      "issued=",
+      "issued={mon}&from=&to=",
+      "issued={mon}&issued={tue}",
+      "isued={mon}",
+      "Issued={mon}",
+      "issued[]={mon}",
+      "replace=true;issued={mon}",
+      "issued={mon}&other",
+    ]
+
+    for query in faulty {
+      expect (query, desk.upload(editor, "{files}?{query}", [("a.csv", news)]).status())
+        == (query, 400)
+    }
+
+    outside =
+      desk.upload(editor, "{files}?issued={mon}{period("19:00", "20:00")}", [("a.csv", news)])
+    expect outside.status() == 400
+    expect outside.text_at("message")
+      == "a.csv: the listing has no minute between from and to, on line 2"
+    empty = desk.upload(editor, "{files}?issued={mon}", [("a.csv", news), ("b.csv", "")])
+    expect empty.status() == 400
+    expect empty.text_at("message") == "b.csv: a dated file with no listings needs from and to"
+    expect editor.get(files).int_at("items.size") == 0
+
+    // These are 23 and 24 hours ahead.
+    for issued in ["2027-03-02T08:00:00Z", "2027-03-02T10:00:00%2B01:00"] {
+      expect desk.upload(editor, "{files}?issued={issued}", [("a.csv", news)]).status() == 201
+    }
+  })
+}
+
+test "a name is taken, and a file is replaced, only within one issue time" {
+  with_server(() => {
+    editor = signed_in("admin")
+    files = new_files(editor)
+    queries: List<Text> = ["", "issued={mon}", "issued={tue}"]
+    for query in queries {
+      file = ("a.csv", line("News", "18:00", "19:00"))
+      expect desk.upload(editor, "{files}?{query}", [file]).status() == 201
+      expect desk.upload(editor, "{files}?{query}", [file]).text_at("error") == "name_taken"
+    }
+
+    replaced = each(0..3)
+    file = ("a.csv", line("Film", "18:00", "19:00"))
+    expect desk.upload(editor, "{files}?replace=true&{queries[replaced]}", [file]).status() == 201
+    titles = test_db.rows("""
+      select title from listing join schedule_file on id = file_id order by issued_minute nulls first
+      """)
+    expect titles.size == 3
+    for at, title in titles {
+      expect title == [some(if at == replaced { "Film" } else { "News" })]
+    }
   })
 }
 
