@@ -105,5 +105,6 @@ pub Migrations is db.Schema {
         create index issue_by_source on schedule_file (source_id, to_minute)
         """,
     ).block_rollback(),
+    db.step("date_timeline_entry", "alter table timeline_entry add column issued_minute bigint"),
   ]
 }

@@ -12,8 +12,9 @@ import ./main
 // The test database accepts any client, so its password is empty.
 pub fn fake_keys() -> FakeKeys { FakeKeys.with_keys([("DATABASE_URL", "".bytes)]) }
 
+pub const settings: [Str] = ["ADMIN_NAME=admin", "ADMIN_PASSWORD=admin's password"]
+
 pub fn with_server(scene: fn()) {
-  settings = ["ADMIN_NAME=admin", "ADMIN_PASSWORD=admin's password"]
   test_db.run(main.main, database.Migrations.steps, settings: settings, scene)
 }
 

@@ -28,6 +28,7 @@ pub data EntryRow is Row {
   program_id: Text? = none,
   program_start_minute: Minute? = none,
   program_end_minute: Minute? = none,
+  issued_minute: Minute? = none,
 }
 
 pub data Pin is Row { title: Text, start_minute: Minute, end_minute: Minute }

@@ -10,6 +10,7 @@ spec fn is_filler(row: EntryRow) -> Bool {
     and row.program_id is none
     and row.program_start_minute is none
     and row.program_end_minute is none
+    and row.issued_minute is none
 }
 
 // Whether the row, which begins at `start`, has the program's title and identity and lies inside
@@ -19,6 +20,7 @@ spec fn is_piece_of(start: Int, row: EntryRow, program: Program) -> Bool {
     and row.program_id == some(program.id)
     and row.program_start_minute == some(program.span.start)
     and row.program_end_minute == some(program.span.end)
+    and row.issued_minute == program.issued
     and program.span.start <= start
     and row.end_minute <= program.span.end
     and match program.origin {
@@ -34,6 +36,7 @@ spec fn is_piece_of_pin(start: Int, row: EntryRow, id: Int, pin: Pin) -> Bool {
     and row.program_id == some("{id}")
     and row.program_start_minute == some(pin.start_minute)
     and row.program_end_minute == some(pin.end_minute)
+    and row.issued_minute is none
     and pin.start_minute <= start
     and row.end_minute <= pin.end_minute
 }
@@ -88,6 +91,17 @@ fn merged_rows(
           any winner in old listed {
             is_piece_of(start, row, winner) and not merge.outranks(rival.origin, winner.origin)
           }
+        }
+      }
+    }
+  }
+
+  // No minute shows a source's listing when a later issue of that source has it in its period.
+  claim every start, row in result {
+    if row.source is some(source) and issues.get(source) is some(own) {
+      every issue in own {
+        if issue.period.start < row.end_minute and start < issue.period.end {
+          row.issued_minute is some(issued) and issued >= issue.issued
         }
       }
     }
@@ -195,5 +209,6 @@ fn row_of(entry: Entry) -> EntryRow {
     program_id: program.id,
     program_start_minute: program.span.start,
     program_end_minute: program.span.end,
+    issued_minute: program.issued,
   }
 }

@@ -49,18 +49,22 @@ fn tables_of(edit saved: Schedule, edit group: db_group.Tables) {
 // The one way to write a timeline or its pins.
 pub fn edit_and_remerge(edit tx: Tx, channel: Locked, change: PinChange?) -> Schedule {
   // It makes the change that it was given, and merges all that it fetched for today's window.
-  claim before Schedule.update(_, made, span, programs, _, _, moment) {
+  claim before Schedule.update(_, made, span, programs, dated, _, moment) {
     made == change
       and Clock.now returned moment
       and span == minutes.window_at(moment)
       and any uploads.programs_in(_, of_channel, in_span) returned fetched {
         of_channel.id == channel.id and in_span == span and fetched == programs
       }
+      and any uploads.issues_in(_, of_channel, in_span) returned fetched {
+        of_channel.id == channel.id and in_span == span and fetched == dated
+      }
   }
 
   now = Clock.now()
   window = minutes.window_at(now)
   listed = uploads.programs_in(edit tx, channel, window)
+  issues = uploads.issues_in(edit tx, channel, window)
   key = db_group.key(["{channel.id}"])
   (_, saved) = db_group.update(edit tx, key, Schedule {}, tables_of, Schedule.is_valid, current => {
     // Nothing else edits what's saved, so `update`'s claims hold of it.
@@ -69,7 +73,7 @@ pub fn edit_and_remerge(edit tx: Tx, channel: Locked, change: PinChange?) -> Sch
       any Schedule.update(left, _, _, _, _, _, _) returned _ { identical(left, current) }
     }
 
-    current.update(change, window, listed, Map(), channel.revision, now)
+    current.update(change, window, listed, issues, channel.revision, now)
   })
 
   saved
@@ -107,6 +111,7 @@ data EntryView is Json {
   program_id: Text?,
   program_start: Time?,
   program_end: Time?,
+  issued: Time?,
 }
 
 fn StoredEntry.view(self) -> EntryView {
@@ -119,6 +124,7 @@ fn StoredEntry.view(self) -> EntryView {
     program_id: @rest.program_id,
     program_start: @rest.program_start_minute.map(minute => Time { minute }),
     program_end: @rest.program_end_minute.map(minute => Time { minute }),
+    issued: @rest.issued_minute.map(minute => Time { minute }),
   }
 }
 

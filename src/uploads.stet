@@ -11,7 +11,7 @@ import server/row
 import server/tables
 import server/verbs { Verbs }
 import ./channels { Locked, Name }
-import ./merge { Program }
+import ./merge { Issues, Program }
 import ./minutes { Minute, Span, Time }
 import ./reissues { Issue }
 import ./schedule_file { Listing }
@@ -45,6 +45,15 @@ data ListingRow is Row {
   title: Text,
   start_minute: Minute,
   end_minute: Minute,
+}
+
+// A listing, with its file's issue time.
+data DatedListing is Row { row: ListingRow, issued_minute: Minute? }
+
+data IssueRow is Row { issued_minute: Minute, from_minute: Minute, to_minute: Minute }
+
+fn IssueRow.issue(self) -> Issue {
+  Issue { issued: @issued_minute, period: Span { start: @from_minute, end: @to_minute } }
 }
 
 type Listings {}
@@ -104,24 +113,26 @@ pub fn programs_in(edit tx: Tx, channel: Locked, window: Span) -> List<Program> 
   programs
 }
 
-spec fn is_listed_as(program: Program, source: Source, listing: ListingRow) -> Bool {
+spec fn is_listed_as(program: Program, source: Source, listing: DatedListing) -> Bool {
   program.origin is :feed(rank, name)
     and rank == source.rank
     and name == source.name
-    and program.id == listing.program_id
-    and program.title == listing.title
-    and program.span.start == listing.start_minute
-    and program.span.end == listing.end_minute
+    and program.id == listing.row.program_id
+    and program.title == listing.row.title
+    and program.span.start == listing.row.start_minute
+    and program.span.end == listing.row.end_minute
+    and program.issued == listing.issued_minute
 }
 
-fn listings_in(edit tx: Tx, source: Source, window: Span) -> List<ListingRow> {
-  tx.all<ListingRow>("""
-    select listing.* from {Listings.rows()} join {Files.rows()} on schedule_file.id = file_id
+fn listings_in(edit tx: Tx, source: Source, window: Span) -> List<DatedListing> {
+  tx.all<DatedListing>("""
+    select listing.*, issued_minute
+    from {Listings.rows()} join {Files.rows()} on schedule_file.id = file_id
     where source_id = {source.id} and end_minute > {window.start} and start_minute < {window.end}
     """)
 }
 
-fn programs_of(source: Source, take listings: List<ListingRow>) -> List<Program> {
+fn programs_of(source: Source, take listings: List<DatedListing>) -> List<Program> {
   claim result.size == (old listings).size
   claim every at, listing in old listings { is_listed_as(result[at], source, listing) }
 
@@ -129,13 +140,52 @@ fn programs_of(source: Source, take listings: List<ListingRow>) -> List<Program>
   for listing in take listings {
     programs.push(Program {
       origin: :feed(source.rank, source.name),
-      id: listing.program_id,
-      title: listing.title,
-      span: Span { start: listing.start_minute, end: listing.end_minute },
+      id: listing.row.program_id,
+      title: listing.row.title,
+      span: Span { start: listing.row.start_minute, end: listing.row.end_minute },
+      issued: listing.issued_minute,
     })
   }
 
   programs
+}
+
+// Returns the issues of all the channel's sources whose periods have a minute in the window.
+pub fn issues_in(edit tx: Tx, channel: Locked, window: Span) -> Issues {
+  // No source of the channel is left out.
+  claim if succeeds {
+    any sources.of_channel(_, channel_id) returned ranked {
+      channel_id == channel.id and every source in ranked { result.has(source.name) }
+    }
+  }
+
+  // A name has just the issues that were found for the channel's source of that name.
+  claim before issues_of(_, source, span) {
+    span == window and any sources.of_channel(_, channel_id) returned ranked {
+      channel_id == channel.id and ranked.has(source)
+    }
+  }
+
+  claim if succeeds {
+    every name, own in result {
+      any issues_of(_, source, _) returned found { source.name == name and found == own }
+    }
+  }
+
+  var issues = Issues()
+  for source in sources.of_channel(edit tx, channel.id) {
+    issues[source.name] = issues_of(edit tx, source, window)
+  }
+
+  issues
+}
+
+fn issues_of(edit tx: Tx, source: Source, span: Span) -> List<Issue> {
+  found = tx.all<IssueRow>("""
+    select issued_minute, from_minute, to_minute from {Files.rows()}
+    where source_id = {source.id} and to_minute > {span.start} and from_minute < {span.end}
+    """)
+  found.map(one => one.issue())
 }
 
 data FileView is Json {

@@ -1,0 +1,158 @@
+import keys
+import server/scenarios { TestClient }
+import ./desk { line, mon, new_channel, new_source, period, signed_in, tue, wed, with_server }
+
+with scenarios
+with Keys, keys.KeyChecks = desk.fake_keys()
+
+// Returns the path of the new source's files.
+fn files_of(editor: TestClient, channel: Str, source: Str) -> Text {
+  "{channel}/sources/{new_source(editor, channel, source)}/files"
+}
+
+// Uploads week.csv, and returns its id.
+fn send(editor: TestClient, files: Str, query: Str, lines: Str) -> Int {
+  reply = desk.upload(editor, "{files}?{query}", [("week.csv", "{lines}")])
+  expect reply.status() == 201
+  reply.int_at("items.0.id")
+}
+
+table day_of(issued: Str) -> Str {
+  desk.mon => "Mon"
+  desk.tue => "Tue"
+  desk.wed => "Wed"
+  else     => issued
+}
+
+// Merges, and returns all but the filler. A piece is followed by its whole program's times.
+fn merged(editor: TestClient, channel: Str) -> Text {
+  expect editor.post("{channel}/merge", "").status() == 200
+  timeline = editor.get("{channel}/timeline")
+  var shown = List<Text>()
+  for i in 0..timeline.int_at("entries.size") {
+    if timeline.text_at("entries.{i}.kind") == "no_listing" { continue }
+
+    times = ["start", "end", "program_start", "program_end"].map(
+      name => "{timeline.text_at("entries.{i}.{name}")[11..16]}"
+    )
+    var text = "{timeline.text_at("entries.{i}.title")} {times[0]}-{times[1]}"
+    if times[..2] != times[2..] { text.add(" of {times[2]}-{times[3]}") }
+    if timeline.json_at("entries.{i}").contains(`"issued"`) {
+      text.add(" {day_of(timeline.text_at("entries.{i}.issued"))}")
+    }
+
+    shown.push(text)
+  }
+
+  shown.join(", ")
+}
+
+test "a reissue drops the quiz, in either order, and removing it brings the quiz back" {
+  with_server(() => {
+    editor = signed_in("admin")
+    channel = new_channel(editor, "One")
+    files = files_of(editor, channel, "feed")
+    news = line("News", "18:00", "18:30")
+    first = news
+      + line("Quiz", "18:30", "19:00")
+      + line("Film", "19:00", "21:00")
+      + line("Late", "21:00", "22:00")
+    second = news + line("Film", "18:30", "20:30") + line("Late", "20:30", "21:30")
+    is_in_order = each(true, false)
+    if is_in_order { _ = send(editor, files, "issued={mon}", first) }
+    reissue = send(editor, files, "issued={tue}{period("18:00", "22:00")}", second)
+    if not is_in_order { _ = send(editor, files, "issued={mon}", first) }
+    expect merged(editor, channel)
+      == "News 18:00-18:30 Tue, Film 18:30-20:30 Tue, Late 20:30-21:30 Tue"
+
+    expect desk.pin(editor, channel, "Flash", "19:30", "19:45").status() == 201
+    expect editor.delete("{files}/{reissue}").status() == 204
+    expect editor.get("{channel}/timeline").json_at("is_stale") == "true"
+    expect merged(editor, channel)
+      == "News 18:00-18:30 Mon, Quiz 18:30-19:00 Mon, Film 19:00-19:30 of 19:00-21:00 Mon, "
+        + "Flash 19:30-19:45, Film 19:45-21:00 of 19:00-21:00 Mon, Late 21:00-22:00 Mon"
+  })
+}
+
+test "an empty issue cancels its period, which goes to a lower source or to filler" {
+  with_server(() => {
+    editor = signed_in("admin")
+    channel = new_channel(editor, "One")
+    (feed, backup) = (files_of(editor, channel, "feed"), files_of(editor, channel, "backup"))
+    _ = send(editor, feed, "", line("Film", "18:00", "21:00"))
+    _ = send(editor, feed, "issued={mon}{period("19:00", "20:00")}", "")
+    _ = send(
+      editor,
+      backup,
+      "issued={wed}{period("17:00", "22:00")}",
+      line("Repeat", "19:00", "19:30"),
+    )
+    expect merged(editor, channel)
+      == "Film 18:00-19:00 of 18:00-21:00, Repeat 19:00-19:30 Wed, Film 20:00-21:00 of 18:00-21:00"
+  })
+}
+
+test "a listing that sticks out of its period supersedes for all of its length" {
+  with_server(() => {
+    editor = signed_in("admin")
+    channel = new_channel(editor, "One")
+    files = files_of(editor, channel, "feed")
+    _ = send(
+      editor,
+      files,
+      "issued={mon}",
+      line("Film", "20:00", "21:30") + line("Late", "21:30", "22:30"),
+    )
+    _ = send(
+      editor,
+      files,
+      "issued={tue}{period("19:00", "21:00")}",
+      line("Film", "20:15", "21:45"),
+    )
+    expect editor.get(files).text_at("items.1.from") == "2027-03-02T19:00:00Z"
+    expect editor.get(files).text_at("items.1.to") == "2027-03-02T21:45:00Z"
+    expect merged(editor, channel) == "Film 20:15-21:45 Tue, Late 21:45-22:30 of 21:30-22:30 Mon"
+  })
+}
+
+test "files that were issued together don't supersede each other, and a reissue replaces neither" {
+  with_server(() => {
+    editor = signed_in("admin")
+    channel = new_channel(editor, "One")
+    files = files_of(editor, channel, "feed")
+    film = ("a.csv", line("Film", "18:00", "21:00"))
+    flash = ("b.csv", line("Flash", "19:00", "19:10"))
+    expect desk.upload(editor, "{files}?issued={mon}", [film, flash]).status() == 201
+    expect merged(editor, channel)
+      == "Film 18:00-19:00 of 18:00-21:00 Mon, Flash 19:00-19:10 Mon, Film 19:10-21:00 of 18:00-21:00 Mon"
+
+    again = desk.upload(editor, "{files}?issued={mon}", [film])
+    expect again.status() == 409 and again.text_at("error") == "name_taken"
+    expect desk.upload(editor, "{files}?issued={mon}&replace=true", [film]).status() == 201
+    expect editor.get(files).int_at("items.size") == 2
+
+    reissue = ("a.csv", line("Match", "18:00", "20:00"))
+    expect desk.upload(editor, "{files}?issued={tue}&replace=true", [reissue]).status() == 201
+    expect editor.get(files).int_at("items.size") == 3
+    expect merged(editor, channel) == "Match 18:00-20:00 Tue, Film 20:00-21:00 of 18:00-21:00 Mon"
+  })
+}
+
+test "three issues give the same timeline in each of the six orders" {
+  order = each([0, 1, 2], [0, 2, 1], [1, 0, 2], [1, 2, 0], [2, 0, 1], [2, 1, 0])
+  with_server(() => {
+    editor = signed_in("admin")
+    channel = new_channel(editor, "One")
+    files = files_of(editor, channel, "feed")
+    issues = [
+      (mon, line("Film", "18:00", "22:00")),
+      (tue, line("Talk", "18:00", "20:00")),
+      (wed, line("Match", "19:00", "22:00")),
+    ]
+    for at in order {
+      _ = send(editor, files, "issued={issues[at].0}", issues[at].1)
+    }
+
+    expect merged(editor, channel) == "Talk 18:00-19:00 of 18:00-20:00 Tue, Match 19:00-22:00 Wed"
+  })
+}
