@@ -58,3 +58,47 @@ pub fn period_of(declared: Span?, listed: [Span]) -> Span? {
 
   period
 }
+
+// For each of a source's files, returns whether it's dated and later issues together cover its
+// whole period.
+pub fn are_superseded(files: [Issue?], issues: [Issue]) -> List<Bool> {
+  claim result.size == files.size
+  claim every at, file in files {
+    result[at] == (file is some(issue) and is_all_superseded(issue, issues))
+  }
+
+  by_start = issues.sorted_by(issue => issue.period.start)
+  files.map(file => file is some(issue) and is_superseded(issue, by_start))
+}
+
+spec fn is_all_superseded(issue: Issue, issues: [Issue]) -> Bool {
+  every minute in issue.period.start..issue.period.end { supersedes(issues, issue.issued, minute) }
+}
+
+// A period can be thousands of years long, so this goes by issues and not by minutes.
+fn is_superseded(issue: Issue, by_start: [Issue]) -> Bool {
+  proved require every later in 0..by_start.size {
+    every earlier in 0..later {
+      by_start[earlier].period.start <= by_start[later].period.start
+    }
+  }
+
+  claim result == is_all_superseded(issue, by_start)
+
+  var reach = issue.period.start
+  for at, other in by_start {
+    // All that's before `reach` is superseded, but not by any issue so far at `reach` itself.
+    invariant every minute in issue.period.start..reach {
+      supersedes(by_start, issue.issued, minute)
+    }
+
+    invariant every seen in by_start[..at] {
+      seen.issued <= issue.issued or seen.period.end <= reach
+    }
+
+    if other.period.start > reach or reach >= issue.period.end { break }
+    if other.issued > issue.issued { reach = max(reach, other.period.end) }
+  }
+
+  reach >= issue.period.end
+}

@@ -47,6 +47,19 @@ fn merged(editor: TestClient, channel: Str) -> Text {
   shown.join(", ")
 }
 
+// The files that say that they're superseded, each with its issue time.
+fn superseded(editor: TestClient, files: Str) -> Text {
+  listed = editor.get(files)
+  var found = List<Text>()
+  for i in 0..listed.int_at("items.size") {
+    if listed.json_at("items.{i}.is_superseded") != "false" {
+      found.push("{listed.text_at("items.{i}.name")} {day_of(listed.text_at("items.{i}.issued"))}")
+    }
+  }
+
+  found.join(", ")
+}
+
 test "a reissue drops the quiz, in either order, and removing it brings the quiz back" {
   with_server(() => {
     editor = signed_in("admin")
@@ -64,10 +77,15 @@ test "a reissue drops the quiz, in either order, and removing it brings the quiz
     if not is_in_order { _ = send(editor, files, "issued={mon}", first) }
     expect merged(editor, channel)
       == "News 18:00-18:30 Tue, Film 18:30-20:30 Tue, Late 20:30-21:30 Tue"
+    expect superseded(editor, files) == "week.csv Mon"
+    monday = "items.{if is_in_order { 0 } else { 1 }}"
+    expect editor.get(files).text_at("{monday}.from") == "2027-03-02T18:00:00Z"
+    expect editor.get(files).text_at("{monday}.to") == "2027-03-02T22:00:00Z"
 
     expect desk.pin(editor, channel, "Flash", "19:30", "19:45").status() == 201
     expect editor.delete("{files}/{reissue}").status() == 204
     expect editor.get("{channel}/timeline").json_at("is_stale") == "true"
+    expect superseded(editor, files) == ""
     expect merged(editor, channel)
       == "News 18:00-18:30 Mon, Quiz 18:30-19:00 Mon, Film 19:00-19:30 of 19:00-21:00 Mon, "
         + "Flash 19:30-19:45, Film 19:45-21:00 of 19:00-21:00 Mon, Late 21:00-22:00 Mon"
@@ -89,6 +107,7 @@ test "an empty issue cancels its period, which goes to a lower source or to fill
     )
     expect merged(editor, channel)
       == "Film 18:00-19:00 of 18:00-21:00, Repeat 19:00-19:30 Wed, Film 20:00-21:00 of 18:00-21:00"
+    expect superseded(editor, feed) == "" and superseded(editor, backup) == ""
   })
 }
 
@@ -135,6 +154,7 @@ test "files that were issued together don't supersede each other, and a reissue 
     expect desk.upload(editor, "{files}?issued={tue}&replace=true", [reissue]).status() == 201
     expect editor.get(files).int_at("items.size") == 3
     expect merged(editor, channel) == "Match 18:00-20:00 Tue, Film 20:00-21:00 of 18:00-21:00 Mon"
+    expect superseded(editor, files) == "b.csv Mon"
   })
 }
 
@@ -154,5 +174,28 @@ test "three issues give the same timeline in each of the six orders" {
     }
 
     expect merged(editor, channel) == "Talk 18:00-19:00 of 18:00-20:00 Tue, Match 19:00-22:00 Wed"
+    expect superseded(editor, files) == "week.csv Mon"
+  })
+}
+
+test "a file is superseded by issues on other pages, and only if they reach beyond the window too" {
+  with_server(() => {
+    editor = signed_in("admin")
+    files = files_of(editor, new_channel(editor, "One"), "feed")
+    (first, middle, last) = ("0000-01-01T00:00:00Z", "2030-01-01T00:00:00Z", "9999-12-31T23:59:00Z")
+    _ = send(editor, files, "issued={mon}&from={first}&to={last}", "")
+    _ = send(editor, files, "issued={tue}&from={first}&to={middle}", "")
+    expect superseded(editor, files) == ""
+
+    _ = send(editor, files, "issued={wed}&from={middle}&to={last}", "")
+    page = editor.get("{files}?limit=1")
+    expect page.int_at("items.size") == 1 and page.json_at("items.0.is_superseded") == "true"
+    expect editor.get("{files}?limit=1&after={page.text_at("next")}").text_at("items.0.issued")
+      == tue
+
+    // An upload's own answer says so too.
+    late =
+      desk.upload(editor, "{files}?issued={mon}", [("late.csv", line("Film", "18:00", "21:00"))])
+    expect late.json_at("items.0.is_superseded") == "true"
   })
 }

@@ -196,9 +196,25 @@ data FileView is Json {
   issued: Time?,
   from: Time?,
   to: Time?,
+  is_superseded: Bool,
 }
 
-fn File.view(self) -> FileView {
+fn views_of(edit tx: Tx, source: Source, files: [File]) -> List<FileView> {
+  dated = files.map(file => file.issue())
+  periods = reissues.period_of(none, dated.filter_map(issue => issue?.period))
+  rivals = if periods is some(span) { issues_of(edit tx, source, span) } else { List<Issue>() }
+  flags = reissues.are_superseded(dated, rivals)
+  List.filled_by(files.size, at => files[at].view(flags[at]))
+}
+
+fn File.issue(self) -> Issue? {
+  Issue {
+    issued: try @issued_minute,
+    period: Span { start: try @from_minute, end: try @to_minute },
+  }
+}
+
+fn File.view(self, is_superseded: Bool) -> FileView {
   FileView {
     id: @id,
     name: @name,
@@ -207,6 +223,7 @@ fn File.view(self) -> FileView {
     issued: @issued_minute.map(minute => Time { minute }),
     from: @from_minute.map(minute => Time { minute }),
     to: @to_minute.map(minute => Time { minute }),
+    is_superseded,
   }
 }
 
@@ -219,7 +236,7 @@ fn list_files(
 ) -> Page<FileView> {
   source = sources.find(edit tx, channel_id, source_id)
   page = tx.page<File>(Files.rows().where("source_id = {source.id}"), "id", paging.page())
-  Page { items: page.items.map(file => file.view()), next: page.next }
+  Page { items: views_of(edit tx, source, page.items), next: page.next }
 }
 
 data UploadOptions {
@@ -299,7 +316,7 @@ fn upload(
     }
 
     check_quota(edit tx, channel)
-    Uploaded { items: items.map(file => file.view()) }
+    Uploaded { items: views_of(edit tx, source, items) }
   }))
 }
 
