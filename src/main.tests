@@ -12,6 +12,8 @@ fn set_up_editor(name: Str) -> Customer {
   source_id = new_source(editor, channel, name)
   add_file(editor, channel, source_id, "{name}.csv", line(name, "18:00", "21:00"))
   _ = desk.upload(editor, "{channel}/sources/{source_id}/files?replace=true", [("more.csv", "")])
+  dated = "issued={desk.mon}{desk.period("20:00", "21:00")}"
+  _ = desk.upload(editor, "{channel}/sources/{source_id}/files?{dated}", [("more.csv", "")])
   _ = desk.evening(editor, channel)
   _ = desk.rank(editor, channel, [source_id])
   _ = desk.pin(editor, channel, name, "19:00", "19:10")
@@ -33,8 +35,8 @@ test "no route lets in a stranger, or an editor who was removed" {
   access_test.run(with_server, set_up_editor, [:shared("/*")])
 }
 
-// The access test can't make an upload work with `replace`, even if its set-up sends one.
-test "neither a stranger nor an editor who was removed can replace a file" {
+// The access test can't make an upload work with a query, even if its set-up sends one.
+test "neither a stranger nor an editor who was removed can replace or supersede a file" {
   with_server(() => {
     (removed, admin) = (new_editor("ann"), signed_in("admin"))
     channel = new_channel(admin, "One")
@@ -48,11 +50,14 @@ test "neither a stranger nor an editor who was removed can replace a file" {
     expect admin.delete("/editors/{admin.get("/editors").text_at("items.1.id")}").status() == 204
 
     files = "{channel}/sources/1/files"
+    dated = "issued={desk.mon}{desk.period("18:00", "21:00")}"
     for caller in [anonymous(), removed] {
       expect desk.upload(caller, "{files}?replace=true", [("a.csv", "")]).status() == 401
+      expect desk.upload(caller, "{files}?{dated}", [("a.csv", "")]).status() == 401
     }
 
     expect admin.get(files).int_at("items.0.listing_count") == 1
+    expect admin.get(files).int_at("items.size") == 1
   })
 }
 

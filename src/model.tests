@@ -21,7 +21,17 @@ type Label = film | news
 data Sketch { first: Mark, extra_marks: Mark, id: Label, title: Label }
 type Sketches = List<Sketch> where it.size <= 4
 type FileName = a | b
-data Upload { source: Pick, name: FileName, lines: Sketches, replaces: Bool }
+
+// `days_ago` gives the issue time, and `period` gives `from` and `to`.
+data Dating { days_ago: Pick, period: Sketch? }
+
+data Upload {
+  source: Pick,
+  name: FileName,
+  lines: Sketches,
+  replaces: Bool,
+  dating: Dating? = none,
+}
 
 // A Pick of a source, a file or a pin is its position.
 type Action =
@@ -37,12 +47,14 @@ type Action =
   | next_day
 
 data Step { is_on_second: Bool, action: Action }
+type Reissues = List<Dating> where it.size <= 6
 type Steps = List<Step> where it.size <= 16
 
 // ## The model
 
 data Showing { id: Text, title: Text, start: Int, end: Int }
-data File { id: Int, name: Text, programs: List<Showing> }
+data Issue { issued: Int, from: Int, to: Int }
+data File { id: Int, name: Text, programs: List<Showing>, issue: Issue? }
 data Source { id: Int, name: Text, files: List<File> = [] }
 
 data Entry is Json {
@@ -54,6 +66,7 @@ data Entry is Json {
   program_id: Text? = none,
   program_start: Text? = none,
   program_end: Text? = none,
+  issued: Text? = none,
 }
 
 data Timeline is Json { start: Text, end: Text, is_stale: Bool, entries: List<Entry> }
@@ -91,6 +104,19 @@ fn Showing.entry(self, kind: Str, source: Text?) -> Entry {
   }
 }
 
+fn Source.supersedes(self, file: File, minute: Int) -> Bool {
+  @files.any(other => {
+    other.issue is some(later)
+      and later.from <= minute < later.to
+      and (file.issue is none or (file.issue is some(own) and own.issued < later.issued))
+  })
+}
+
+fn Source.is_superseded(self, file: File) -> Bool {
+  own = file.issue else return false
+  marks.all(mark => mark < own.from or mark >= own.to or @supersedes(file, mark))
+}
+
 // Returns what the minute shows, as an entry with no start or end.
 fn Channel.shown_at(self, minute: Int) -> Entry {
   for pin in @pins {
@@ -98,9 +124,14 @@ fn Channel.shown_at(self, minute: Int) -> Entry {
   }
 
   for source in @sources {
-    on_air = source.files.flat_map(file => file.programs).filter(one => one.covers(minute))
+    files = source.files.filter(file => not source.supersedes(file, minute))
+    on_air = files.flat_map(file => file.programs).filter(one => one.covers(minute))
     if on_air.min_by(one => (-one.start, one.end, one.id[..], one.title[..])) is some(winner) {
-      return winner.entry("feed", source.name)
+      file = files.first_where(file => file.programs.has(winner)) else panic("it came from one")
+      return Entry {
+        ..winner.entry("feed", source.name),
+        issued: file.issue.map(own => stamp(own.issued)),
+      }
     }
   }
 
@@ -167,18 +198,62 @@ fn Channel.add_source(edit self, editor: TestClient, name: Str) {
   @timeline.is_stale = true
 }
 
+fn Dating.issued(self) -> Int { -1_440 * @days_ago }
+
+fn Dating.query(self) -> Text {
+  period = @period.map(sketch => sketch.showing()) else return "issued={stamp(@issued())}"
+  "issued={stamp(@issued())}&from={stamp(period.start)}&to={stamp(period.end)}"
+}
+
+// Returns none if a file of these programs can't be dated in this way.
+fn Dating.issue(self, programs: [Showing]) -> Issue? {
+  var spans = copy programs
+  if @period.map(sketch => sketch.showing()) is some(period) {
+    if not programs.all(one => marks.any(mark => one.covers(mark) and period.covers(mark))) {
+      return none
+    }
+
+    spans.push(period)
+  }
+
+  Issue {
+    issued: @issued(),
+    from: try spans.map(one => one.start).min(),
+    to: try spans.map(one => one.end).max(),
+  }
+}
+
 fn Channel.upload(edit self, editor: TestClient, upload: Upload) {
   edit source = @sources[upload.source]
   (name, programs) = ("{upload.name.name}.csv", upload.lines.map(line => line.showing()))
   lines = programs.map(one => "{one.id},{one.title},{stamp(one.start)},{stamp(one.end)}\n").join("")
-  path = "{@path}/sources/{source.id}/files{if upload.replaces { "?replace=true" } else { "" }}"
-  is_refused = source.files.any(file => file.name == name) and not upload.replaces
-  reply = desk.upload(editor, path, [(name, lines)])
-  expect reply.status() == if is_refused { 409 } else { 201 }
-  if is_refused { return }
+  var options = List<Text>(), issue: Issue? = none
+  if upload.replaces { options.push("replace=true") }
+  if upload.dating is some(dating) {
+    options.push(dating.query())
+    issue = dating.issue(programs)
+  }
 
-  source.files.retain(file => file.name != name)
-  source.files.push(File { id: reply.int_at("items.0.id"), name, programs })
+  holder =
+    source.files.find_where(file => file.name == name and file.issue?.issued == issue?.issued)
+  is_faulty = upload.dating is not none and issue is none
+  status = if is_faulty {
+    400
+  } else if holder is not none and not upload.replaces {
+    409
+  } else {
+    201
+  }
+
+  reply =
+    desk.upload(editor, "{@path}/sources/{source.id}/files?{options.join("&")}", [(name, lines)])
+  expect reply.status() == status
+  if status != 201 { return }
+
+  if holder is some(at) { _ = source.files.remove(at) }
+  file = File { id: reply.int_at("items.0.id"), name, programs, issue }
+  source.files.push(copy file)
+  expect json.decode<Items<FileView>>(reply.body).items == [source.view_of(file)]
   @timeline.is_stale = true
 }
 
@@ -202,8 +277,29 @@ data Items<T> { items: List<T> }
 
 Items<T: Json> is Json
 data SourceView is Json { id: Int, name: Text, rank: Int }
-data FileView is Json { id: Int, name: Text, listing_count: Int }
 data PinView is Json { id: Int, title: Text, start: Text, end: Text }
+
+data FileView is Json {
+  id: Int,
+  name: Text,
+  listing_count: Int,
+  issued: Text?,
+  from: Text?,
+  to: Text?,
+  is_superseded: Bool,
+}
+
+fn Source.view_of(self, file: File) -> FileView {
+  FileView {
+    id: file.id,
+    name: file.name,
+    listing_count: file.programs.size,
+    issued: file.issue.map(own => stamp(own.issued)),
+    from: file.issue.map(own => stamp(own.from)),
+    to: file.issue.map(own => stamp(own.to)),
+    is_superseded: @is_superseded(file),
+  }
+}
 
 fn Channel.expect_same(self, editor: TestClient) {
   expect json.decode<Timeline>(editor.get("{@path}/timeline").body) == @timeline
@@ -217,23 +313,24 @@ fn Channel.expect_same(self, editor: TestClient) {
   for at, source in @sources {
     expect sources[at] == SourceView { id: source.id, name: source.name, rank: at + 1 }
     expect json.decode<Items<FileView>>(editor.get("{@path}/sources/{source.id}/files").body).items
-      == source.files.map(file => FileView {
-        id: file.id,
-        name: file.name,
-        listing_count: file.programs.size,
-      })
+      == source.files.map(file => source.view_of(file))
   }
 }
 
 // A channel begins with pins and with sources that disagree, so that even a short run has
-// something to spoil. Both channels use the same names.
-fn busy_channel(editor: TestClient, name: Str, drawn: [Sketch; 6]) -> Channel {
+// something to spoil. Its first two sources may have reissues. Both channels use the same names.
+fn busy_channel(editor: TestClient, name: Str, drawn: [Sketch; 6], reissues: Reissues) -> Channel {
   var channel = Channel { path: new_channel(editor, name) }
   for at in 0..3 {
     channel.add_source(editor, "source {at}")
     film = Sketch { first: 2 + at, extra_marks: 3, id: :film, title: :film }
     lines: List<Sketch> = [film, drawn[at], drawn[at + 3]]
     channel.upload(editor, Upload { source: at, name: :a, lines, replaces: false })
+  }
+
+  for at, dating in reissues {
+    lines: List<Sketch> = if at % 3 == 2 { [] } else { [drawn[at]] }
+    channel.upload(editor, Upload { source: at / 4, name: :a, lines, replaces: false, dating })
   }
 
   for first in [3, 10] {
@@ -245,12 +342,16 @@ fn busy_channel(editor: TestClient, name: Str, drawn: [Sketch; 6]) -> Channel {
 
 test "the routes agree with a plain model, whatever is uploaded, ranked, removed and pinned" (
   drawn: [Sketch; 6],
+  reissues: Reissues,
   steps: Steps,
 ) {
   set_time_limit(5m)
   with_server(() => {
     editor = signed_in("admin")
-    var channels = [busy_channel(editor, "One", drawn), busy_channel(editor, "Two", drawn)]
+    var channels = [
+      busy_channel(editor, "One", drawn, reissues),
+      busy_channel(editor, "Two", drawn, reissues.reversed()),
+    ]
     var today = 0
 
     // The last merges show whatever the other steps left waiting.

@@ -1,4 +1,5 @@
 import keys
+import tasks
 import server/scenarios { TestClient }
 import ./desk { line, mon, new_channel, new_source, period, signed_in, tue, wed, with_server }
 
@@ -197,5 +198,31 @@ test "a file is superseded by issues on other pages, and only if they reach beyo
     late =
       desk.upload(editor, "{files}?issued={mon}", [("late.csv", line("Film", "18:00", "21:00"))])
     expect late.json_at("items.0.is_superseded") == "true"
+  })
+}
+
+test "when editors send issues at once, each is saved once and no merge shows part of one" {
+  with_server(() => {
+    editor = signed_in("admin")
+    channel = new_channel(editor, "One")
+    files = files_of(editor, channel, "feed")
+    _ = send(editor, files, "issued={mon}", line("Film", "18:00", "20:00"))
+    (talk, game) = (line("Talk", "18:00", "19:00"), line("Game", "19:00", "20:00"))
+    evening = period("18:00", "20:00")
+    statuses = simulate(only: [], () => tasks.map_index(4, i => match i {
+      0 | 1 => desk.upload(editor, "{files}?issued={wed}{evening}", [("week.csv", game)]).status()
+      2 => desk.upload(editor, "{files}?issued={tue}{evening}", [("week.csv", talk)]).status()
+      else => editor.post("{channel}/merge", "").status()
+    }))
+
+    expect statuses[..2].sorted() == [201, 409] and statuses[2..] == [201, 200]
+    whole_issues: List<Text> = [
+      "18:00 Film (feed), 20:00 No listing",
+      "18:00 Talk (feed), 19:00 No listing",
+      "00:00 No listing, 19:00 Game (feed), 20:00 No listing",
+    ]
+    expect whole_issues.has(desk.evening(editor, channel))
+    expect merged(editor, channel) == "Game 19:00-20:00 Wed"
+    expect superseded(editor, files) == "week.csv Mon, week.csv Tue"
   })
 }
