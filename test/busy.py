@@ -4,13 +4,9 @@
 import itertools, signal, time
 from concurrent.futures import ThreadPoolExecutor
 from desk import (
-    QUOTA, WINDOW, call, line, longest, minute_of, new_channel, running_server, stamp, upload,
-    upload_in_full_files,
+    QUOTA, WINDOW, call, line, longest, minute_of, new_channel, new_source, running_server, stamp,
+    upload, upload_in_full_files,
 )
-
-
-def new_source(channel, name):
-    return f"{channel}/sources/{call('POST', f'{channel}/sources', {'name': name}, status=201)['id']}"
 
 
 def edit_in_every_way(name, first):

@@ -37,16 +37,24 @@ def line(program_id, title, start, end):
     return f"{program_id},{title},{stamp(start)},{stamp(end)}\n".encode()
 
 
-def upload(source, name, lines, status=201, query=""):
+def part(name, lines):
     head = f'--cut\r\ncontent-disposition: form-data; name="file"; filename="{name}"\r\n\r\nid,title,start,end\n'
-    body = head.encode() + b"".join(lines) + b"\r\n--cut--\r\n"
+    return head.encode() + b"".join(lines) + b"\r\n"
+
+
+def upload_parts(source, parts, status=201, query=""):
+    body = b"".join(parts) + b"--cut--\r\n"
     return call("POST", f"{source}/files{query}", body, "multipart/form-data; boundary=cut", status)
 
 
-def upload_in_full_files(source, lines):
+def upload(source, name, lines, status=201, query=""):
+    return upload_parts(source, [part(name, lines)], status, query)
+
+
+def upload_in_full_files(source, lines, query=""):
     per_file = (MAX_BODY - 200) // max(map(len, lines))
     for at in range(0, len(lines), per_file):
-        upload(source, f"{at}.csv", lines[at:at + per_file])
+        upload(source, f"{at}.csv", lines[at:at + per_file], query=query)
 
 
 def longest(label, chars):
@@ -55,6 +63,10 @@ def longest(label, chars):
 
 def new_channel(name):
     return f"/channels/{call('POST', '/channels', {'name': name}, status=201)['id']}"
+
+
+def new_source(channel, name):
+    return f"{channel}/sources/{call('POST', f'{channel}/sources', {'name': name}, status=201)['id']}"
 
 
 def wait_until_up(server):
