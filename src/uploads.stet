@@ -25,6 +25,9 @@ const max_hours_ahead = 24
 
 const upload_limits = http.Options { max_body: 20 << 20, cpu: 10s, time_limit: 2m }
 
+// Each file on a page is compared with its source's issues, which have no quota.
+const list_limits = http.Options { cpu: 10s }
+
 // A dated file has all three minutes, and an undated one has none.
 data File is Row {
   id: Int,
@@ -60,7 +63,10 @@ type Listings {}
 Listings is tables.Shared { name = "listing" }
 
 pub fn add_routes(edit router: http.Router<Text>) {
-  router.query("GET /channels/:channel_id/sources/:source_id/files", list_files)
+  router.with(list_limits, group => {
+    group.query("GET /channels/:channel_id/sources/:source_id/files", list_files)
+  })
+
   router.with(upload_limits, group => {
     group.write("POST /channels/:channel_id/sources/:source_id/files", upload)
   })
