@@ -164,6 +164,14 @@ pub proof fn order_is_ignored(
   claim merge(window, programs, issues) == merge(window, shuffled, shuffled_issues)
 
   permutation_sorted(by_precedence(programs), by_precedence(shuffled), (a, b) => beats(a, b))
+  prove every program: Program {
+    every minute: Int {
+      is_superseded(issues, program, minute) == is_superseded(shuffled_issues, program, minute)
+    }
+  }
+
+  ordered = by_precedence(programs)
+  prove winners_of(window, ordered, issues) == winners_of(window, ordered, shuffled_issues)
 }
 
 fn by_precedence(programs: [Program]) -> List<Program> {
@@ -193,24 +201,43 @@ fn winners_of(window: Span, ordered: [Program], issues: Issues) -> List<Int> {
 
   var winners: List<Int> = List.filled(window.length(), ordered.size), end = ordered.size
   while end > 0 {
+    invariant every i in 0..winners.size {
+      is_first_from(end, ordered, issues, window.start + i, winners[i])
+    }
+
     origin = ordered[end - 1].origin
     var start = end - 1
     while start > 0 and ordered[start - 1].origin == origin { start -= 1 }
 
-    firsts = minutes.first_covering(window, ordered[start..end].map(program => program.span))
-    latest = reissues.latest_issued(window, issues_of(issues, origin))
-    for i, first in firsts {
-      // A source's latest issue comes first, so if this program is superseded, so are the rest.
-      at = start + first
-      if at < end and latest_first(ordered[at].issued) <= latest_first(latest[i]) {
-        winners[i] = at
-      }
-    }
+    firsts = firsts_of_source(window, origin, ordered[start..end], issues)
+    winners = List.filled_by(winners.size, i => {
+      if start + firsts[i] < end { start + firsts[i] } else { winners[i] }
+    })
 
     end = start
   }
 
   winners
+}
+
+// For each minute of the window, returns the position of the first program that still covers it.
+fn firsts_of_source(window: Span, origin: Origin, own: [Program], issues: Issues) -> List<Int> {
+  proved require is_ordered(own), every program in own { program.origin == origin }
+  claim result.size == window.end - window.start
+  claim every i in 0..result.size { is_first_at(own, issues, window.start + i, result[i]) }
+
+  firsts = minutes.first_covering(window, own.map(program => program.span))
+  latest = reissues.latest_issued(window, issues_of(issues, origin))
+
+  // The latest issue comes first, so if the first program is superseded, so are the rest.
+  List.filled_by(firsts.size, i => {
+    at = firsts[i]
+    if at < own.size and latest_first(own[at].issued) <= latest_first(latest[i]) {
+      at
+    } else {
+      own.size
+    }
+  })
 }
 
 fn issues_of(issues: Issues, origin: Origin) -> [Issue] {

@@ -4,9 +4,14 @@ part of merge
 // Whether `at` is the position of the first program that still covers the minute, or is just past
 // the last program if none does.
 spec fn is_first_at(ordered: [Program], issues: Issues, minute: Int, at: Int) -> Bool {
-  0 <= at <= ordered.size
+  is_first_from(0, ordered, issues, minute, at)
+}
+
+// The same, among the programs from position `from` on.
+spec fn is_first_from(from: Int, ordered: [Program], issues: Issues, minute: Int, at: Int) -> Bool {
+  0 <= from <= at <= ordered.size
     and (at == ordered.size or still_covers(issues, ordered[at], minute))
-    and every earlier in 0..at { not still_covers(issues, ordered[earlier], minute) }
+    and every earlier in from..at { not still_covers(issues, ordered[earlier], minute) }
 }
 
 spec fn is_ordered(programs: [Program]) -> Bool {

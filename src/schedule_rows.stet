@@ -98,10 +98,12 @@ fn merged_rows(
 
   // No minute shows a source's listing when a later issue of that source has it in its period.
   claim every start, row in result {
-    if row.source is some(source) and issues.get(source) is some(own) {
-      every issue in own {
-        if issue.period.start < row.end_minute and start < issue.period.end {
-          row.issued_minute is some(issued) and issued >= issue.issued
+    every minute in start..row.end_minute {
+      if row.source is some(source) and issues.get(source) is some(own) {
+        every issue in own {
+          if covers(issue.period, minute) {
+            row.issued_minute is some(issued) and issued >= issue.issued
+          }
         }
       }
     }
