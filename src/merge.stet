@@ -37,7 +37,8 @@ pub spec fn outranks(a: Origin, b: Origin) -> Bool {
   rank_a < rank_b
 }
 
-// The spec leaves a source's own overlaps open. The last three tests only make the choice definite.
+// NOTES.md has the rule for a source's own overlaps. The last three tests only make the choice
+// definite, and `rivals_share_an_issue_time` shows that the issue time never decides a minute.
 pub spec fn beats(a: Program, b: Program) -> Bool {
   if outranks(a.origin, b.origin) { return true }
   if outranks(b.origin, a.origin) { return false }
@@ -144,6 +145,35 @@ pub fn merge(window: Span, programs: [Program], issues: Issues) -> List<Entry> {
   }
 
   entries
+}
+
+// Whether the program is undated, or its source has an issue of that time with it in its period.
+spec fn is_in_own_period(issues: Issues, source: Text, program: Program) -> Bool {
+  issued = program.issued else return true
+  own = issues.get(source) else return false
+  any issue in own {
+    issue.issued == issued
+      and issue.period.start <= program.span.start
+      and program.span.end <= issue.period.end
+  }
+}
+
+// A source's programs only compete for a minute if they were issued together, or are both undated.
+pub proof fn rivals_share_an_issue_time(
+  issues: Issues,
+  source: Text,
+  a: Program,
+  b: Program,
+  minute: Int,
+) {
+  require every program in [a, b] {
+    program.origin is :feed(_, name)
+      and name == source
+      and is_in_own_period(issues, source, program)
+      and still_covers(issues, program, minute)
+  }
+
+  claim a.issued == b.issued
 }
 
 pub spec fn are_reordered(issues: Issues, others: Issues) -> Bool {

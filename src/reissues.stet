@@ -75,6 +75,17 @@ spec fn is_all_superseded(issue: Issue, issues: [Issue]) -> Bool {
   every minute in issue.period.start..issue.period.end { supersedes(issues, issue.issued, minute) }
 }
 
+// Removing a wholly superseded file brings nothing back.
+pub proof fn is_safe_to_remove(issues: [Issue], at: Int) {
+  require 0 <= at < issues.size, is_all_superseded(issues[at], issues)
+  claim every issued: Minute? {
+    every minute: Int {
+      supersedes(issues[..at] + issues[at + 1..], issued, minute)
+        == supersedes(issues, issued, minute)
+    }
+  }
+}
+
 // A period can be thousands of years long, so this goes by issues and not by minutes.
 fn is_superseded(issue: Issue, by_start: [Issue]) -> Bool {
   proved require every later in 0..by_start.size {
