@@ -32,7 +32,7 @@ In rules 2 to 4, a listing doesn't cover a minute at which it's superseded.
 - A name is taken only by the source's file with the same issue time, or by its undated file when the upload is undated. `?replace=true` replaces that file alone.
 - A file `is_superseded` when it's dated and later issues together cover its whole period, including any part outside the window.
 - Superseded files are kept, and their listings count toward the quota. Removing a reissue brings back what it superseded, at the next merge.
-- A merge at the quota takes about as long however many issues there are.
+- Issues have no quota, and a merge at the quota of listings stays about as fast however many there are. It only has to read those in its window, which takes about a second for each million.
 - A file is kept until an editor removes or replaces it, or removes its source, however old it is. There's no limit on past listings, files or channels. Removing a source takes about a second for each million listings.
 - A merge replaces the whole timeline, so days that have passed are no longer shown.
 - A program that a source lists twice, with the same id, title, times and issue time, is one program.

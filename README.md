@@ -1,6 +1,6 @@
 # Program Guide Merger
 
-An HTTP service on Postgres for a listings desk. Editors rank each channel's sources, upload their schedule files and pin corrections. A merge, each night or on request, makes one timeline of the next four weeks. A higher-ranked program splits a lower one, and minutes that nobody lists become "No listing". NOTES.md has the rules, and the choices made where SPEC.md is silent.
+An HTTP service on Postgres for a listings desk. Editors rank each channel's sources, upload their schedule files and pin corrections. A merge, each night or on request, makes one timeline of the next four weeks. A higher-ranked program splits a lower one, a source's reissued schedule supersedes its earlier ones, and minutes that nobody lists become "No listing". NOTES.md has the rules, and the choices made where SPEC.md is silent.
 
 ## Running it
 Postgres 14 or later has to be installed. This builds the server, and runs it at http://127.0.0.1:8080 on a development database:
@@ -8,7 +8,7 @@ Postgres 14 or later has to be installed. This builds the server, and runs it at
     export ADMIN_NAME=admin ADMIN_PASSWORD='choose a long password'
     stet run
 
-Those two settings make the first account. In production, also set `DATABASE_URL`, and `HOST`, `PORT` and `HOSTS` as needed, and put TLS in front. Several copies can share a database. One that freezes can hold up the channels that it was changing for two minutes. Merging a channel at its quota, with the longest titles, takes about 5 seconds and 1 GB, and a copy may run four merges at once.
+Those two settings make the first account. In production, also set `DATABASE_URL`, and `HOST`, `PORT` and `HOSTS` as needed, and put TLS in front. Several copies can share a database. One that freezes can hold up the channels that it was changing for two minutes. Merging a channel at its quota, with the longest titles, takes about 5 seconds and 1 GB, and a copy may run four merges at once. Each million dated files in its window add about a second. When upgrading from a build without `issued`, stop its copies first: they would ignore reissues, and can't start on the new tables.
 
 In another terminal, on a new database:
 
@@ -44,7 +44,7 @@ All but `/login` and `/healthz` need the token. A failure is `{"error": code, "m
 | `GET`, `POST /channels` | A channel has a `name` |
 | `GET`, `POST /channels/:id/sources`, `DELETE …/:id` | A source has a `name`. They're listed by `rank`, where 1 is the highest |
 | `PUT /channels/:id/ranking` | Takes all of the channel's `source_ids`, highest first |
-| `GET`, `POST /channels/:id/sources/:id/files`, `DELETE …/:id` | Takes a multipart form of one or more named files, and no other fields. A file name that the source already has is refused, unless you add `?replace=true` |
+| `GET`, `POST /channels/:id/sources/:id/files`, `DELETE …/:id` | Takes a multipart form of one or more named files, and no other fields. `?issued=`, `from` and `to` date them, as below. A file name that the source already has for that issue time, or undated for an undated upload, is refused, unless you add `?replace=true` |
 | `POST /channels/:id/merge` | Merges now, and returns `entry_count` and `no_listing_minutes` |
 | `GET /channels/:id/timeline` | All entries, or those that overlap `?from=` and `?to=` |
 | `GET`, `POST /channels/:id/pins`, `DELETE …/:id` | A pin has a `title`, `start` and `end`. Adding or removing one merges the channel at once |
@@ -53,19 +53,24 @@ Channels and files are listed in pages: pass a page's `next` as `?after=`.
 
 **A schedule file** is UTF-8 CSV with the columns `id`, `title`, `start` and `end`, in any order. Other columns are ignored, but no two may have the same name. Times, there and in requests, are RFC 3339 on a whole minute, with any offset, and an end isn't part of its program.
 
-**A timeline's entry** has `start`, `end`, `title` and `kind`, which is `feed`, `pin` or `no_listing`. A feed's entry names the `source` that won it. The pieces of one program share its `program_id`, `program_start` and `program_end`. A change to sources, ranks or files shows at the next merge, and until then the timeline says `is_stale`.
+**A reissue** is uploaded with `?issued=`, the time when the source issued it, and perhaps with both `from` and `to`. Write an offset's `+` as `%2B`. Each file of the form is then the source's whole schedule for its period, and supersedes the source's earlier and undated files there, even where it lists nothing. The period runs from the file's first start to its last end, and takes in `from` to `to`, so a file with only a header can cancel one. A dated file shows `issued`, and its period as `from` and `to`. Every file shows `is_superseded`, which is true if later issues cover its whole period, so that it's safe to remove.
 
-**Limits.** An upload can be 20 MiB, a title 200 characters, and a name or a program's id 100. A channel can have 100 sources, 5,000 pins, and 100,000 listings that end after its window starts.
+**A timeline's entry** has `start`, `end`, `title` and `kind`, which is `feed`, `pin` or `no_listing`. A feed's entry names the `source` that won it, and its file's `issued` if that's dated. The pieces of one program share its `program_id`, `program_start` and `program_end`. A change to sources, ranks or files shows at the next merge, and until then the timeline says `is_stale`.
+
+**Limits.** An upload can be 20 MiB, a title 200 characters, and a name or a program's id 100. A channel can have 100 sources, 5,000 pins, and 100,000 listings that end after its window starts, superseded or not.
 
 ## What's proved, checked and tested
-**Proved of the entries that a merge hands to the database** (src/merge.stet and src/schedule_rows.stet), for any window, listings and pins:
+**Proved of the entries that a merge hands to the database** (src/merge.stet and src/schedule_rows.stet), for any window, listings, issues and pins. A listing covers its minutes, except those in the period of a later issue of its own source.
 - Every minute of the window is in exactly one entry, and no entry reaches outside it.
-- No minute goes to a lower-ranked source when a higher-ranked one covers it, to a feed when a pin covers it, or to filler when anything covers it.
-- Each entry is filler, or has the title, id, source and times of one of those programs or pins and lies inside it.
+- No minute shows a source's listing when a later issue of that source has the minute in its period.
+- No minute goes to a lower-ranked source when a higher-ranked one covers it, to a feed when a pin covers it, or to filler when anything covers it. So an issue supersedes no pin, nothing of another source's and nothing outside its period.
+- Each entry is filler, or has the title, id, source, times and issue time of one of those programs or pins and lies inside it.
 - A listed program's pieces add up to exactly the minutes that it covers and that no pin or other program beats it for. This takes a source's name to have one rank, which the database ensures.
-- The same listings in any order give the same entries.
+- The same listings and issues in any order give the same entries.
 
-**Proved of what goes into a merge** (src/uploads.stet and src/timelines.stet): each source that's found for the channel is asked for its listings, and just those are merged, each with its own source's rank. The window is 28 days from the last midnight in UTC.
+**Proved of what goes into a merge** (src/uploads.stet and src/timelines.stet): each source that's found for the channel is asked for its listings and its issues, and just those are merged, each listing with its own source's rank and the issue time that was found with it. The window is 28 days from the last midnight in UTC.
+
+**Proved of dated files** (src/reissues.stet): the period that's worked out is the shortest that takes in the listings and the `from` and `to` that it's given. A file is found to be superseded exactly when later issues, among those that were found, cover every minute of its period. Leaving its period out then brings nothing back. Reading the query, refusing a wrongly dated upload, and saving, finding and showing these are only tested.
 
 **Proved of pins, for every change to a timeline** (src/schedule.stet and src/pins.stet):
 - A pin stays as it is until it ends before the window, or a request removes that very pin. Adding or removing one leaves the others alone.
@@ -74,13 +79,13 @@ Channels and files are listed in pages: pass a page's `next` as `?after=`.
 
 **Proved of the routes** (src/main.stet): all but `/login` and `/healthz` require a sign-in, and only the functions that are listed there write to the app's tables. The compiler refuses any statement that would write a timeline or a pin, so those only change by a merge.
 
-**The proofs stop at SQL.** They don't know what a statement reads or changes. So it's only tested that the queries find the right sources, ranks and listings, that a change goes to the channel that it names and touches only its own rows, and that what's stored is what the routes return.
+**The proofs stop at SQL.** They don't know what a statement reads or changes. So it's only tested that the queries find the right sources, ranks, listings and issues, that a change goes to the channel that it names and touches only its own rows, and that what's stored is what the routes return.
 
 **Checked at every save:** the stored entries cover the window with no gap or overlap, each pin has all of its minutes in the window, and each piece lies inside its program. Otherwise nothing is saved. It's only tested that this check passes every valid change.
 
 **Only tested:**
-- src/model.tests compares two channels' timelines, pins, sources and files with a plain model, after each of a drawn series of uploads, replacements, rankings, removals, pins, merges, restarts and nights.
-- Adding a pin, and an upload that replaces files, are each saved whole or not at all under simulated crashes and database faults. Both are also raced against other editors' changes. A run tries a sample of the faults and orders, and `stet test --for 5m` tries more.
+- src/model.tests compares two channels' timelines, pins, sources and files with a plain model, after each of a drawn series of uploads, reissues, replacements, rankings, removals, pins, merges, restarts and nights.
+- Adding a pin, and an upload that replaces files, are each saved whole or not at all under simulated crashes and database faults. Both are also raced against other editors' changes, and so are reissues. A run tries a sample of the faults and orders, and `stet test --for 5m` tries more.
 - Every change waits for its channel's lock in the database, and a burst of them leaves connections for reading and for other channels.
 - An upload saves every part of its form, each under exactly the name that was sent, or it's refused.
-- Other tests cover reading files and times, `is_stale`, passwords and sessions, and the nightly job with its retries. test/largest.py runs a channel at its quota of listings through the built program, and test/busy.py merges four such channels at once while editors change others.
+- Other tests cover reading files and times, file names, data from before files had dates, `is_stale`, passwords and sessions, and the nightly job with its retries. test/largest.py runs a channel at its quota of listings through the built program, test/reissued.py does so with hundreds and thousands of issues, and test/busy.py merges four such channels at once while editors change others.
