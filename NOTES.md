@@ -1,7 +1,7 @@
 # Notes
 
 ## Open questions about the spec
-None.
+- Does a source's delay move its issues' periods too? The ticket only names listings. Here it does, so that a +1 channel shows just what its parent did. Otherwise a reissue would cancel the wrong hour, and leave some of what it replaced on air.
 
 ## Rules that must always hold
 1. Every minute of a channel's window is in exactly one entry of its timeline: no gaps, and no double-booked minutes.
@@ -14,8 +14,10 @@ None.
 8. No minute shows a listing when a later issue from the same source has that minute in its period.
 9. An issue supersedes nothing outside its period, nothing of another source's, and no pin.
 10. The same files, with the same issue times and periods, give the same timeline in any order of upload.
+11. A source's delay moves no pin, and no other source's listing.
+12. Setting a delay back to 0 and merging gives the timeline that the channel would have had without it.
 
-In rules 2 to 4, a listing doesn't cover a minute at which it's superseded.
+In rules 2 to 4, a listing doesn't cover a minute at which it's superseded. In all of them, a listing's times and an issue's period are as their source's delay leaves them.
 
 ## Other rules
 - All editors share all channels.
@@ -23,6 +25,10 @@ In rules 2 to 4, a listing doesn't cover a minute at which it's superseded.
 - Changes to one channel take turns, and a server changes four channels at a time. A change that's still waiting at its time limit gets 503, and saves nothing. The limit is 2 minutes for an upload, a pin or a merge, and 30 seconds for the rest.
 - A source belongs to one channel, so a feed that serves several is added to each. A new source is ranked last.
 - Where a source's listings overlap and neither is superseded, the program that starts later wins, then the one that ends sooner, then the lesser id and title.
+- A source's delay is 0 to 1,440 whole minutes. A merge takes all of its listings and periods as that much later, whenever they were uploaded. Issue times don't move, and files are checked and listed with the times that were sent.
+- A `program_end` that a delay takes past the year 9999 shows that year's last minute. Which program ends sooner still goes by their real ends.
+- Setting a delay makes the timeline stale, even if the source already had that delay.
+- The quota of listings goes by their delayed ends, so a change of delay that would take the channel over it is refused.
 - A schedule file is CSV.
 - An upload is saved whole or not at all, and one faulty line refuses it. A time with seconds, or with no offset, is a fault.
 - A file's name says which file it replaces, so one that isn't UTF-8, or has a control character other than a tab, is refused.
