@@ -1,14 +1,30 @@
 // Times in a schedule, which are whole minutes.
 import time
 
-// Counted from the start of 1970 in UTC. The range is the years 0 to 9999, which RFC 3339 can
-// write.
-pub type Minute = Int where -1_036_120_320 <= it < 4_223_371_680
+// These bound the years 0 to 9999, which RFC 3339 can write.
+const first_minute = -1_036_120_320
+const last_minute = 4_223_371_679
+
+// Counted from the start of 1970 in UTC.
+pub type Minute = Int where first_minute <= it <= last_minute
+
+const max_delay = 1_440
+
+// How many minutes late a source's schedule is shown.
+pub type Delay = Int where 0 <= it <= max_delay
+
+// A delay can take an end past the last Minute. It's kept exact until it's shown, since the sooner
+// end can decide which of two programs wins.
+pub type End = Int where first_minute <= it <= last_minute + max_delay
 
 // The minutes from `start` up to, but not including, `end`.
-pub data Span { start: Minute, end: Minute } where start < end
+pub data Span { start: Minute, end: End } where start < end
 
 pub fn Span.length(self) -> Int { @end - @start }
+
+pub fn Span.later_by(self, delay: Delay) -> Span {
+  Span { start: @start + delay, end: @end + delay }
+}
 
 pub spec fn covers(span: Span, minute: Int) -> Bool { span.start <= minute < span.end }
 
@@ -30,6 +46,9 @@ pub fn window_at(now: Moment) -> Span {
 
 // A minute as requests, replies and schedule files write it, which is RFC 3339 with any offset.
 pub data Time { minute: Minute }
+
+// An end that's past the year 9999 shows as that year's last minute.
+pub fn Time.of_end(end: End) -> Time { Time { minute: min(end, last_minute) } }
 
 pub Time is Shown {
   fn text(self) -> Text { "{time.Timestamp.of(Moment.from_seconds(@minute * 60))}" }

@@ -19,6 +19,13 @@ test "a time isn't rounded, and its offset isn't guessed" {
 
 test "a time reads back" (written: Time) { expect Time.read("{written}") == written }
 
+test "a delayed end is exact, and only shows as the last minute if it's past the year 9999" {
+  late = Span { start: 4_223_371_600, end: 4_223_371_650 }
+  expect late.later_by(60) == Span { start: 4_223_371_660, end: 4_223_371_710 }
+  expect "{Time.of_end(late.later_by(28).end)}" == "9999-12-31T23:58:00Z"
+  expect "{Time.of_end(late.later_by(each(29, 30, 60)).end)}" == "9999-12-31T23:59:00Z"
+}
+
 test "the window is four weeks from the last midnight" {
   expect window_at(Moment.from_seconds(86_399)) == Span { start: 0, end: 40_320 }
   expect window_at(Moment.from_seconds(86_400)) == Span { start: 1_440, end: 41_760 }

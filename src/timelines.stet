@@ -123,7 +123,7 @@ fn StoredEntry.view(self) -> EntryView {
     source: @rest.source,
     program_id: @rest.program_id,
     program_start: @rest.program_start_minute.map(minute => Time { minute }),
-    program_end: @rest.program_end_minute.map(minute => Time { minute }),
+    program_end: @rest.program_end_minute.map(end => Time.of_end(end)),
     issued: @rest.issued_minute.map(minute => Time { minute }),
   }
 }
