@@ -106,5 +106,13 @@ pub Migrations is db.Schema {
         """,
     ).block_rollback(),
     db.step("date_timeline_entry", "alter table timeline_entry add column issued_minute bigint"),
+    // An older build would show a delayed source's listings early, so it must not start.
+    db.step(
+      "delay_source",
+      """
+        alter table source
+          add column delay_minutes bigint not null default 0 check (delay_minutes between 0 and 1440)
+        """,
+    ).block_rollback(),
   ]
 }

@@ -22,12 +22,13 @@ const undated_rows: Sql = """
     (1, 30067020, 30104640, 'no_listing', 'No listing', null, null, null, null)
   """
 
-test "a file from before the migration is undated, and keeps its name until it's reissued" {
+test "a file from before the migrations is undated and undelayed, and keeps its name until it's reissued" {
   steps = Migrations.steps[..11]
   test_db.run(main.main, steps, settings: desk.settings, inserts: [undated_rows], () => {
     editor = signed_in("admin")
     (channel, files) = ("/channels/1", "/channels/1/sources/1/files")
     expect evening(editor, channel) == "18:00 Film (feed), 21:00 No listing"
+    expect editor.get("{channel}/sources").int_at("items.0.delay_minutes") == 0
     before = editor.get("{channel}/timeline").json_at("entries")
     expect editor.post("{channel}/merge", "").status() == 200
     expect editor.get("{channel}/timeline").json_at("entries") == before

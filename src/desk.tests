@@ -42,6 +42,11 @@ pub fn new_source(editor: TestClient, channel: Str, name: Str) -> Int {
   editor.post("{channel}/sources", named(name)).int_at("id")
 }
 
+pub fn new_delayed_source(editor: TestClient, channel: Str, name: Str, delay: Int) -> Int {
+  body = json.object().put("name", name).put("delay_minutes", delay)
+  editor.post("{channel}/sources", body.finish()).int_at("id")
+}
+
 pub fn rank(editor: TestClient, channel: Str, source_ids: [Int]) -> Reply {
   editor.put("{channel}/ranking", json.object().put("source_ids", source_ids).finish())
 }
@@ -114,4 +119,34 @@ pub fn evening(editor: TestClient, channel: Str) -> Text {
       "{shown.text_at("entries.{i}.start")[11..16]} {shown.text_at("entries.{i}.title")}{winner}"
     })
     .join(", ")
+}
+
+pub table day_of(issued: Str) -> Str {
+  desk.mon => "Mon"
+  desk.tue => "Tue"
+  desk.wed => "Wed"
+  else     => issued
+}
+
+// Merges, and returns all but the filler. A piece is followed by its whole program's times.
+pub fn merged(editor: TestClient, channel: Str) -> Text {
+  expect editor.post("{channel}/merge", "").status() == 200
+  timeline = editor.get("{channel}/timeline")
+  var shown = List<Text>()
+  for i in 0..timeline.int_at("entries.size") {
+    if timeline.text_at("entries.{i}.kind") == "no_listing" { continue }
+
+    times = ["start", "end", "program_start", "program_end"].map(
+      name => "{timeline.text_at("entries.{i}.{name}")[11..16]}"
+    )
+    var text = "{timeline.text_at("entries.{i}.title")} {times[0]}-{times[1]}"
+    if times[..2] != times[2..] { text.add(" of {times[2]}-{times[3]}") }
+    if timeline.json_at("entries.{i}").contains(`"issued"`) {
+      text.add(" {day_of(timeline.text_at("entries.{i}.issued"))}")
+    }
+
+    shown.push(text)
+  }
+
+  shown.join(", ")
 }

@@ -26,7 +26,15 @@ pub fn Span.later_by(self, delay: Delay) -> Span {
   Span { start: @start + delay, end: @end + delay }
 }
 
+pub fn Span.earlier_by(self, delay: Delay) -> Span {
+  Span { start: @start - delay, end: @end - delay }
+}
+
 pub spec fn covers(span: Span, minute: Int) -> Bool { span.start <= minute < span.end }
+
+pub spec fn is_delayed(sent: Span, delay: Int, shown: Span) -> Bool {
+  shown.start == sent.start + delay and shown.end == sent.end + delay
+}
 
 const minutes_per_day = 24 * 60
 const window_days = 28

@@ -1,8 +1,19 @@
 // What a source's later issues supersede. This module reads and saves nothing.
-import ./minutes { Minute, Span, covers }
+import ./minutes { Delay, Minute, Span, covers, is_delayed }
 
 // A dated file, which is its source's whole schedule for the period.
 pub data Issue { issued: Minute, period: Span }
+
+pub fn Issue.later_by(self, delay: Delay) -> Issue {
+  Issue { issued: @issued, period: @period.later_by(delay) }
+}
+
+// A delay moves each issue's period, and not its issue time.
+pub spec fn are_delayed(sent: [Issue], delay: Int, shown: [Issue]) -> Bool {
+  shown.size == sent.size and every at, issue in sent {
+    shown[at].issued == issue.issued and is_delayed(issue.period, delay, shown[at].period)
+  }
+}
 
 // An undated file has no issue time, and counts as earlier than all dated ones.
 pub spec fn is_later(a: Minute?, b: Minute?) -> Bool {

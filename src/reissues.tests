@@ -1,7 +1,9 @@
 import keys
 import tasks
 import server/scenarios { TestClient }
-import ./desk { line, mon, new_channel, new_source, period, signed_in, tue, wed, with_server }
+import ./desk {
+  day_of, line, merged, mon, new_channel, new_source, period, signed_in, tue, wed, with_server,
+}
 
 with scenarios
 with Keys, keys.KeyChecks = desk.fake_keys()
@@ -16,36 +18,6 @@ fn send(editor: TestClient, files: Str, query: Str, lines: Str) -> Int {
   reply = desk.upload(editor, "{files}?{query}", [("week.csv", "{lines}")])
   expect reply.status() == 201
   reply.int_at("items.0.id")
-}
-
-table day_of(issued: Str) -> Str {
-  desk.mon => "Mon"
-  desk.tue => "Tue"
-  desk.wed => "Wed"
-  else     => issued
-}
-
-// Merges, and returns all but the filler. A piece is followed by its whole program's times.
-fn merged(editor: TestClient, channel: Str) -> Text {
-  expect editor.post("{channel}/merge", "").status() == 200
-  timeline = editor.get("{channel}/timeline")
-  var shown = List<Text>()
-  for i in 0..timeline.int_at("entries.size") {
-    if timeline.text_at("entries.{i}.kind") == "no_listing" { continue }
-
-    times = ["start", "end", "program_start", "program_end"].map(
-      name => "{timeline.text_at("entries.{i}.{name}")[11..16]}"
-    )
-    var text = "{timeline.text_at("entries.{i}.title")} {times[0]}-{times[1]}"
-    if times[..2] != times[2..] { text.add(" of {times[2]}-{times[3]}") }
-    if timeline.json_at("entries.{i}").contains(`"issued"`) {
-      text.add(" {day_of(timeline.text_at("entries.{i}.issued"))}")
-    }
-
-    shown.push(text)
-  }
-
-  shown.join(", ")
 }
 
 // The files that say that they're superseded, each with its issue time.

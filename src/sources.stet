@@ -1,4 +1,4 @@
-// Each channel's sources, and their ranking.
+// Each channel's sources, their ranking and their delays.
 import error
 import json { Json }
 import sql { Row }
@@ -9,10 +9,11 @@ import server/tables
 import server/verbs { Verbs }
 import ./channels { Name }
 import ./merge { Rank }
+import ./minutes { Delay }
 
 const max_sources_per_channel = 100
 
-pub data Source is Json, Row { id: Int, name: Text, rank: Rank }
+pub data Source is Json, Row { id: Int, name: Text, rank: Rank, delay_minutes: Delay }
 
 type Sources {}
 
@@ -45,7 +46,7 @@ fn list_sources(_: SignedIn<Text>, edit tx: Tx, channel_id: Int) -> Ranked {
   Ranked { items: of_channel(edit tx, channel.id) }
 }
 
-data NewSource is Json { name: Name }
+data NewSource is Json { name: Name, delay_minutes: Delay = 0 }
 
 // A new source is ranked last, so that it displaces nothing until an editor says so.
 fn add_source(_: SignedIn<Text>, channel_id: Int, new: NewSource) -> Created<Source> {
@@ -61,8 +62,8 @@ fn add_source(_: SignedIn<Text>, channel_id: Int, new: NewSource) -> Created<Sou
     }
 
     Created(row.required(tx.execute_one<Source>("""
-      insert into {Sources.rows()} (channel_id, name, rank)
-      values ({channel.id}, {new.name}, {others.size + 1}) returning *
+      insert into {Sources.rows()} (channel_id, name, rank, delay_minutes)
+      values ({channel.id}, {new.name}, {others.size + 1}, {new.delay_minutes}) returning *
       """)))
   })
 }

@@ -12,7 +12,7 @@ import server/tables
 import server/verbs { Verbs }
 import ./channels { Locked, Name }
 import ./merge { Issues, Program }
-import ./minutes { Minute, Span, Time }
+import ./minutes { Minute, Span, Time, is_delayed }
 import ./reissues { Issue }
 import ./schedule_file { Listing }
 import ./sources { Source }
@@ -74,23 +74,25 @@ pub fn add_routes(edit router: http.Router<Text>) {
   router.write("DELETE /channels/:channel_id/sources/:source_id/files/:file_id", remove_file)
 }
 
-// Returns the programs of all the channel's sources that have a minute in the window.
+// Returns the programs of all the channel's sources that have a minute in the window, once they're
+// delayed.
 pub fn programs_in(edit tx: Tx, channel: Locked, window: Span) -> List<Program> {
-  // Each of the channel's sources is asked for its listings in the window, and no other source is.
-  claim before listings_in(_, source, _) {
-    any sources.of_channel(_, channel_id) returned ranked {
-      channel_id == channel.id and ranked.has(source)
-    }
+  // Each of the channel's sources is asked for the listings that its delay puts in the window, and
+  // no other source is.
+  claim before listings_in(_, source, span) {
+    is_delayed(span, source.delay_minutes, window)
+      and any sources.of_channel(_, channel_id) returned ranked {
+        channel_id == channel.id and ranked.has(source)
+      }
   }
 
   claim if succeeds {
     any sources.of_channel(_, channel_id) returned ranked {
-      channel_id == channel.id
-        and every source in ranked { listings_in(_, source, window) returned _ }
+      channel_id == channel.id and every source in ranked { listings_in(_, source, _) returned _ }
     }
   }
 
-  // Every listing that's found becomes a program with its own source's rank.
+  // Every listing that's found becomes a program with its own source's rank and delay.
   claim if succeeds {
     every listings_in(_, source, _) returned listings {
       every listing in listings {
@@ -111,9 +113,10 @@ pub fn programs_in(edit tx: Tx, channel: Locked, window: Span) -> List<Program> 
   var programs = List<Program>()
   by_rank = sources.of_channel(edit tx, channel.id)
   for done, source in by_rank {
-    invariant every earlier in by_rank[..done] { listings_in(_, earlier, window) returned _ }
+    invariant every earlier in by_rank[..done] { listings_in(_, earlier, _) returned _ }
 
-    programs.append(programs_of(source, listings_in(edit tx, source, window)))
+    listings = listings_in(edit tx, source, window.earlier_by(source.delay_minutes))
+    programs.append(programs_of(source, listings))
   }
 
   programs
@@ -125,16 +128,16 @@ spec fn is_listed_as(program: Program, source: Source, listing: DatedListing) ->
     and name == source.name
     and program.id == listing.row.program_id
     and program.title == listing.row.title
-    and program.span.start == listing.row.start_minute
-    and program.span.end == listing.row.end_minute
+    and program.span.start == listing.row.start_minute + source.delay_minutes
+    and program.span.end == listing.row.end_minute + source.delay_minutes
     and program.issued == listing.issued_minute
 }
 
-fn listings_in(edit tx: Tx, source: Source, window: Span) -> List<DatedListing> {
+fn listings_in(edit tx: Tx, source: Source, span: Span) -> List<DatedListing> {
   tx.all<DatedListing>("""
     select listing.*, issued_minute
     from {Listings.rows()} join {Files.rows()} on schedule_file.id = file_id
-    where source_id = {source.id} and end_minute > {window.start} and start_minute < {window.end}
+    where source_id = {source.id} and end_minute > {span.start} and start_minute < {span.end}
     """)
 }
 
@@ -144,11 +147,12 @@ fn programs_of(source: Source, take listings: List<DatedListing>) -> List<Progra
 
   var programs = List<Program>()
   for listing in take listings {
+    as_sent = Span { start: listing.row.start_minute, end: listing.row.end_minute }
     programs.push(Program {
       origin: :feed(source.rank, source.name),
       id: listing.row.program_id,
       title: listing.row.title,
-      span: Span { start: listing.row.start_minute, end: listing.row.end_minute },
+      span: as_sent.later_by(source.delay_minutes),
       issued: listing.issued_minute,
     })
   }
@@ -156,7 +160,8 @@ fn programs_of(source: Source, take listings: List<DatedListing>) -> List<Progra
   programs
 }
 
-// Returns the issues of all the channel's sources whose periods have a minute in the window.
+// Returns the issues of all the channel's sources whose periods have a minute in the window, once
+// they're delayed. A period moves with its listings, so that it supersedes the same ones.
 pub fn issues_in(edit tx: Tx, channel: Locked, window: Span) -> Issues {
   // No source of the channel is left out.
   claim if succeeds {
@@ -165,22 +170,27 @@ pub fn issues_in(edit tx: Tx, channel: Locked, window: Span) -> Issues {
     }
   }
 
-  // A name has just the issues that were found for the channel's source of that name.
+  // A name has just the issues that were found for the channel's source of that name, with that
+  // source's delay.
   claim before issues_of(_, source, span) {
-    span == window and any sources.of_channel(_, channel_id) returned ranked {
-      channel_id == channel.id and ranked.has(source)
-    }
+    is_delayed(span, source.delay_minutes, window)
+      and any sources.of_channel(_, channel_id) returned ranked {
+        channel_id == channel.id and ranked.has(source)
+      }
   }
 
   claim if succeeds {
     every name, own in result {
-      any issues_of(_, source, _) returned found { source.name == name and found == own }
+      any issues_of(_, source, _) returned found {
+        source.name == name and reissues.are_delayed(found, source.delay_minutes, own)
+      }
     }
   }
 
   var issues = Issues()
   for source in sources.of_channel(edit tx, channel.id) {
-    issues[source.name] = issues_of(edit tx, source, window)
+    as_sent = issues_of(edit tx, source, window.earlier_by(source.delay_minutes))
+    issues[source.name] = as_sent.map(issue => issue.later_by(source.delay_minutes))
   }
 
   issues
@@ -389,12 +399,18 @@ fn add_file(edit tx: Tx, source_id: Int, file: ParsedFile) -> File {
   added
 }
 
+// Listings count by their delayed ends.
 fn check_quota(edit tx: Tx, channel: Locked) {
-  source_ids = sources.of_channel(edit tx, channel.id).map(source => source.id)
-  upcoming = row.required(tx.one<Int>("""
-    select count(*) from {Listings.rows()} join {Files.rows()} on schedule_file.id = listing.file_id
-    where source_id = any({source_ids}) and end_minute > {minutes.window_at(Clock.now()).start}
-    """))
+  window = minutes.window_at(Clock.now())
+  var upcoming = 0
+  for delay, alike in sources.of_channel(edit tx, channel.id).group_by(one => one.delay_minutes) {
+    source_ids = alike.map(source => source.id)
+    upcoming += row.required(tx.one<Int>("""
+      select count(*) from {Listings.rows()} join {Files.rows()} on schedule_file.id = listing.file_id
+      where source_id = any({source_ids}) and end_minute > {window.start - delay}
+      """))
+  }
+
   if upcoming > max_upcoming_listings {
     fail error.conflict(
       "A channel can have {max_upcoming_listings} upcoming listings.",
