@@ -102,6 +102,7 @@ type Change =
   | add_source
   | remove_source
   | rank
+  | set_delay
   | upload
   | remove_file
   | add_pin
@@ -114,6 +115,7 @@ fn Change.send(self, editor: TestClient) -> Reply {
     :add_source => editor.post("/channels/1/sources", desk.named("sports"))
     :remove_source => editor.delete("/channels/1/sources/1")
     :rank => desk.rank(editor, "/channels/1", [1])
+    :set_delay => desk.set_delay(editor, "/channels/1", 1, 60)
     :upload => desk.upload(editor, "/channels/1/sources/1/files", [("b.csv", "")])
     :remove_file => editor.delete("/channels/1/sources/1/files/1")
     :add_pin => desk.pin(editor, "/channels/1", "Late", "22:00", "23:00")
@@ -126,7 +128,7 @@ fn Change.send(self, editor: TestClient) -> Reply {
 table statuses_of(change: Change) -> (Int, Int) {
   :add_source or :upload or :add_pin            => (201, 409)
   :remove_source or :remove_file or :remove_pin => (204, 404)
-  :rank or :merge                               => (200, 200)
+  :rank or :set_delay or :merge                 => (200, 200)
 }
 
 test "each kind of change waits for its own channel's lock, and holds up no other channel" {

@@ -1,10 +1,15 @@
 // Sources that are shown later than their files say, as on a +1 channel.
 import keys
-import server/scenarios { TestClient }
+import sql
+import server/db { Schema }
+import server/scenarios { TestClient, anonymous }
+import server/test_db
+import ./database
 import ./desk {
-  add_file, line, merged, mon, new_channel, new_delayed_source, new_source, period, signed_in, tue,
-  with_server,
+  add_file, line, merged, mon, new_channel, new_delayed_source, new_source, period, set_delay,
+  signed_in, tue, with_server,
 }
+import ./main
 
 with scenarios
 with Keys, keys.KeyChecks = desk.fake_keys()
@@ -17,6 +22,45 @@ fn delays_of(editor: TestClient, channel: Str) -> Text {
       "{listed.text_at("items.{i}.name")} {listed.int_at("items.{i}.delay_minutes")}"
     })
     .join(", ")
+}
+
+fn is_stale(editor: TestClient, channel: Str) -> Bool {
+  editor.get("{channel}/timeline").json_at("is_stale") == "true"
+}
+
+test "a delay shows at the next merge, moves no pin, and can be set back to 0" {
+  with_server(() => {
+    editor = signed_in("admin")
+    channel = new_channel(editor, "One")
+    feed = new_source(editor, channel, "feed")
+    expect delays_of(editor, channel) == "feed 0"
+    add_file(
+      editor,
+      channel,
+      feed,
+      "a.csv",
+      line("News", "18:00", "18:30") + line("Film", "18:30", "21:00"),
+    )
+    expect merged(editor, channel) == "News 18:00-18:30, Film 18:30-21:00"
+    before = editor.get("{channel}/timeline").json_at("entries")
+
+    reply = set_delay(editor, channel, feed, 60)
+    expect reply.status() == 200
+    expect reply.body == `{"id":1,"name":"feed","rank":1,"delay_minutes":60}`
+    expect is_stale(editor, channel)
+    expect editor.get("{channel}/timeline").json_at("entries") == before
+    expect merged(editor, channel) == "News 19:00-19:30, Film 19:30-22:00"
+
+    expect desk.pin(editor, channel, "Flash", "20:00", "20:15").status() == 201
+    expect set_delay(editor, channel, feed, 30).status() == 200
+    expect merged(editor, channel)
+      == "News 18:30-19:00, Film 19:00-20:00 of 19:00-21:30, Flash 20:00-20:15, "
+        + "Film 20:15-21:30 of 19:00-21:30"
+    expect set_delay(editor, channel, feed, 0).status() == 200
+    expect merged(editor, channel)
+      == "News 18:00-18:30, Film 18:30-20:00 of 18:30-21:00, Flash 20:00-20:15, "
+        + "Film 20:15-21:00 of 18:30-21:00"
+  })
 }
 
 test "a delay moves its own source alone, and stays with it through a ranking" {
@@ -134,8 +178,66 @@ test "a new source's delay has to be a whole number from 0 to 1,440" {
     }
 
     expect delays_of(editor, channel) == ""
-    expect editor.get("{channel}/timeline").json_at("is_stale") == "false"
+    expect not is_stale(editor, channel)
     expect editor.post("{channel}/sources", `{"name":"feed","delay_minutes":1440}`).body
       == `{"id":1,"name":"feed","rank":1,"delay_minutes":1440}`
+  })
+}
+
+test "a change of delay that's faulty, misdirected or from a stranger saves nothing" {
+  with_server(() => {
+    editor = signed_in("admin")
+    (channel, other) = (new_channel(editor, "One"), new_channel(editor, "Two"))
+    feed = new_delayed_source(editor, channel, "feed", 5)
+    for each_channel in [channel, other] { _ = merged(editor, each_channel) }
+
+    for body in faulty_delays.map(delay => `{"delay_minutes":` + delay + "}") + [`{}`] {
+      expect (body, editor.put("{channel}/sources/{feed}/delay", body).status()) == (body, 400)
+    }
+
+    expect set_delay(editor, other, feed, 60).status() == 404
+    expect set_delay(anonymous(), channel, feed, 60).status() == 401
+    expect delays_of(editor, channel) == "feed 5"
+    expect not is_stale(editor, channel) and not is_stale(editor, other)
+    expect set_delay(editor, channel, feed, 1_440).status() == 200
+    expect delays_of(editor, channel) == "feed 1440"
+  })
+}
+
+// A channel with two sources, whose first has 99,999 listings that end on 2027-03-02.
+const nearly_full_rows: Sql = """
+  insert into channel (name) values ('One');
+  insert into timeline values (1, 30064320, 30104640, 0, now());
+  insert into timeline_entry values (1, 30064320, 30104640, 'no_listing', 'No listing');
+  insert into source (channel_id, name, rank) values (1, 'feed', 1), (1, 'local', 2);
+  insert into schedule_file (source_id, name, listing_count) values (1, 'many.csv', 99999);
+  insert into listing select 1, 'film', 'Film', 30066840, 30067020 from generate_series(1, 99999)
+  """
+
+fn with_room_for_one(scene: fn()) {
+  steps = database.Migrations.steps
+  test_db.run(main.main, steps, settings: desk.settings, inserts: [nearly_full_rows], scene)
+}
+
+const last_night: Str = "late,Late,2027-02-28T23:00:00Z,2027-02-28T23:30:00Z\n"
+
+test "the quota of listings goes by their delayed ends" {
+  set_time_limit(2m)
+  with_room_for_one(() => {
+    (editor, channel) = (signed_in("admin"), "/channels/1")
+    add_file(editor, channel, 1, "a.csv", line("News", "18:00", "18:30") + last_night)
+    expect set_delay(editor, channel, 1, 30).status() == 200
+
+    revision = editor.get("/channels").int_at("items.0.revision")
+    refused = set_delay(editor, channel, 1, 31)
+    expect refused.status() == 409 and refused.text_at("error") == "quota"
+    expect delays_of(editor, channel) == "feed 30, local 0"
+    expect editor.get("/channels").int_at("items.0.revision") == revision
+
+    // An upload counts by its own source's delay, along with the sources that have other delays.
+    expect set_delay(editor, channel, 2, 31).status() == 200
+    over = desk.upload(editor, "{channel}/sources/2/files", [("b.csv", "{last_night}")])
+    expect over.status() == 409 and over.text_at("error") == "quota"
+    add_file(editor, channel, 1, "b.csv", last_night)
   })
 }

@@ -47,6 +47,11 @@ pub fn new_delayed_source(editor: TestClient, channel: Str, name: Str, delay: In
   editor.post("{channel}/sources", body.finish()).int_at("id")
 }
 
+pub fn set_delay(editor: TestClient, channel: Str, source_id: Int, delay: Int) -> Reply {
+  body = json.object().put("delay_minutes", delay)
+  editor.put("{channel}/sources/{source_id}/delay", body.finish())
+}
+
 pub fn rank(editor: TestClient, channel: Str, source_ids: [Int]) -> Reply {
   editor.put("{channel}/ranking", json.object().put("source_ids", source_ids).finish())
 }

@@ -28,6 +28,7 @@ claim never uses Db.write except [
   sources.add_source,
   sources.remove_source,
   sources.set_ranking,
+  sources.set_delay,
   uploads.upload,
   uploads.remove_file,
 ]

@@ -16,6 +16,7 @@ fn set_up_editor(name: Str) -> Customer {
   _ = desk.upload(editor, "{channel}/sources/{source_id}/files?{dated}", [("more.csv", "")])
   _ = desk.evening(editor, channel)
   _ = desk.rank(editor, channel, [source_id])
+  _ = desk.set_delay(editor, channel, source_id, 60)
   _ = desk.pin(editor, channel, name, "19:00", "19:10")
 
   added = admin.post("/editors", desk.login_of("{name}-left"))

@@ -10,6 +10,7 @@ import server/verbs { Verbs }
 import ./channels { Name }
 import ./merge { Rank }
 import ./minutes { Delay }
+import ./uploads
 
 const max_sources_per_channel = 100
 
@@ -27,6 +28,7 @@ pub fn add_routes(edit router: http.Router<Text>) {
   router.write("POST /channels/:channel_id/sources", add_source)
   router.write("DELETE /channels/:channel_id/sources/:source_id", remove_source)
   router.write("PUT /channels/:channel_id/ranking", set_ranking)
+  router.write("PUT /channels/:channel_id/sources/:source_id/delay", set_delay)
 }
 
 // Highest rank first.
@@ -95,5 +97,22 @@ fn set_ranking(_: SignedIn<Text>, channel_id: Int, ranking: Ranking) -> Ranked {
       where channel_id = {channel.id}
       """)
     Ranked { items: of_channel(edit tx, channel.id) }
+  })
+}
+
+data NewDelay is Json { delay_minutes: Delay }
+
+// Listings keep the times that were sent, and only a merge delays them. So any delay can be undone.
+fn set_delay(_: SignedIn<Text>, channel_id: Int, source_id: Int, new: NewDelay) -> Source {
+  channels.change(channel_id, (tx, channel) => {
+    channels.mark_stale(edit tx, channel)
+    source = error.found(tx.execute_one<Source>("""
+      update {Sources.rows()} set delay_minutes = {new.delay_minutes}
+      where channel_id = {channel.id} and id = {source_id} returning *
+      """))
+
+    // A longer delay can bring past listings back into the window.
+    uploads.check_quota(edit tx, channel)
+    source
   })
 }

@@ -400,7 +400,7 @@ fn add_file(edit tx: Tx, source_id: Int, file: ParsedFile) -> File {
 }
 
 // Listings count by their delayed ends.
-fn check_quota(edit tx: Tx, channel: Locked) {
+pub fn check_quota(edit tx: Tx, channel: Locked) {
   window = minutes.window_at(Clock.now())
   var upcoming = 0
   for delay, alike in sources.of_channel(edit tx, channel.id).group_by(one => one.delay_minutes) {
