@@ -1,6 +1,7 @@
 // Sources that are shown later than their files say, as on a +1 channel.
 import keys
 import sql
+import tasks
 import server/db { Schema }
 import server/scenarios { TestClient, anonymous }
 import server/test_db
@@ -239,5 +240,51 @@ test "the quota of listings goes by their delayed ends" {
     over = desk.upload(editor, "{channel}/sources/2/files", [("b.csv", "{last_night}")])
     expect over.status() == 409 and over.text_at("error") == "quota"
     add_file(editor, channel, 1, "b.csv", last_night)
+  })
+}
+
+test "when delays and an upload race for the last of the quota, just one gets it" {
+  set_time_limit(5m)
+  with_room_for_one(() => {
+    (editor, channel) = (signed_in("admin"), "/channels/1")
+    for source in [1, 2] { add_file(editor, channel, source, "a.csv", last_night) }
+    news = ("b.csv", line("News", "18:00", "18:30"))
+    statuses = simulate(only: [], () => tasks.map_index(3, i => match i {
+      0 | 1 => set_delay(editor, channel, i + 1, 60).status()
+      else => desk.upload(editor, "{channel}/sources/2/files", [news]).status()
+    }))
+
+    expect delays_of(editor, channel) == match statuses {
+      [200, 409, 409] => "feed 60, local 0"
+      [409, 200, 409] => "feed 0, local 60"
+      [409, 409, 201] => "feed 0, local 0"
+      else => "just one of them is saved"
+    }
+  })
+}
+
+test "a merge that races a change of delay shows all of it, or is left stale" {
+  with_server(() => {
+    editor = signed_in("admin")
+    channel = new_channel(editor, "One")
+    feed = new_source(editor, channel, "feed")
+    add_file(editor, channel, feed, "a.csv", line("Film", "18:00", "21:00"))
+    cancellation = "{channel}/sources/{feed}/files?issued={mon}{period("20:00", "21:00")}"
+    expect desk.upload(editor, cancellation, [("a.csv", "")]).status() == 201
+    (delayed, merge) = simulate(
+      only: [],
+      () => tasks.all(
+        () => set_delay(editor, channel, feed, 60),
+        () => editor.post("{channel}/merge", ""),
+      ),
+    )
+
+    expect delayed.status() == 200 and merge.status() == 200
+    expect desk.evening(editor, channel)
+      == if is_stale(editor, channel) {
+        "18:00 Film (feed), 20:00 No listing"
+      } else {
+        "00:00 No listing, 19:00 Film (feed), 21:00 No listing"
+      }
   })
 }

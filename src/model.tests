@@ -13,9 +13,15 @@ with Keys, keys.KeyChecks = desk.fake_keys()
 
 // Minutes are counted from the first window's start. These lie on and around the edges of the first
 // few windows, and are few enough that programs often touch, overlap and tie.
-const marks = [-60, 0, 1, 1_439, 1_440, 1_441, 2_000, 2_880, 3_000, 40_319, 40_320, 41_000, 43_201]
+const near_marks = [
+  -60, 0, 1, 1_439, 1_440, 1_441, 2_000, 2_880, 3_000, 40_319, 40_320, 41_000, 43_201,
+]
 
-type Mark = Int where 0 <= it < 12
+const end_of_9999 = 4_193_307_359
+const marks: List<Int> = near_marks + [end_of_9999 - 29, end_of_9999]
+const delays = [0, 1, 60, 1_440]
+
+type Mark = Int where 0 <= it < 14
 type Pick = Int where 0 <= it <= 3
 type Label = film | news
 data Sketch { first: Mark, extra_marks: Mark, id: Label, title: Label }
@@ -33,11 +39,12 @@ data Upload {
   dating: Dating? = none,
 }
 
-// A Pick of a source, a file or a pin is its position.
+// A Pick of a source, a file, a pin or a delay is its position.
 type Action =
-  | add_source(name: Pick)
+  | add_source(name: Pick, delay: Pick)
   | remove_source(source: Pick)
   | move_to_top(source: Pick)
+  | set_delay(source: Pick, delay: Pick)
   | upload(Upload)
   | remove_file(source: Pick, file: Pick)
   | add_pin(Sketch)
@@ -55,7 +62,7 @@ type Steps = List<Step> where it.size <= 16
 data Showing { id: Text, title: Text, start: Int, end: Int }
 data Issue { issued: Int, from: Int, to: Int }
 data File { id: Int, name: Text, programs: List<Showing>, issue: Issue? }
-data Source { id: Int, name: Text, files: List<File> = [] }
+data Source { id: Int, name: Text, delay: Int, files: List<File> = [] }
 
 data Entry is Json {
   start: Text,
@@ -91,7 +98,7 @@ fn Sketch.showing(self) -> Showing {
 
 fn Showing.covers(self, minute: Int) -> Bool { @start <= minute < @end }
 
-fn Showing.entry(self, kind: Str, source: Text?) -> Entry {
+fn Showing.entry(self, kind: Str, source: Text?, delay: Int) -> Entry {
   Entry {
     start: "",
     end: "",
@@ -99,8 +106,8 @@ fn Showing.entry(self, kind: Str, source: Text?) -> Entry {
     title: @title,
     source,
     program_id: @id,
-    program_start: stamp(@start),
-    program_end: stamp(@end),
+    program_start: stamp(@start + delay),
+    program_end: stamp(min(@end + delay, end_of_9999)),
   }
 }
 
@@ -120,16 +127,18 @@ fn Source.is_superseded(self, file: File) -> Bool {
 // Returns what the minute shows, as an entry with no start or end.
 fn Channel.shown_at(self, minute: Int) -> Entry {
   for pin in @pins {
-    if pin.covers(minute) { return pin.entry("pin", none) }
+    if pin.covers(minute) { return pin.entry("pin", none, 0) }
   }
 
   for source in @sources {
-    files = source.files.filter(file => not source.supersedes(file, minute))
-    on_air = files.flat_map(file => file.programs).filter(one => one.covers(minute))
+    // A delayed source shows what its files say of an earlier minute.
+    sent = minute - source.delay
+    files = source.files.filter(file => not source.supersedes(file, sent))
+    on_air = files.flat_map(file => file.programs).filter(one => one.covers(sent))
     if on_air.min_by(one => (-one.start, one.end, one.id[..], one.title[..])) is some(winner) {
       file = files.first_where(file => file.programs.has(winner)) else panic("it came from one")
       return Entry {
-        ..winner.entry("feed", source.name),
+        ..winner.entry("feed", source.name, source.delay),
         issued: file.issue.map(own => stamp(own.issued)),
       }
     }
@@ -142,9 +151,10 @@ fn Channel.merge(edit self, today: Int) {
   (first, end) = (today * 1_440, (today + 28) * 1_440)
   @pins.retain(pin => pin.end > first)
 
-  // What's shown can only change at a mark.
+  // What's shown can only change at a mark, or at a delay after one.
+  edges = marks.flat_map(mark => delays.map(delay => mark + delay)).sorted()
   var entries = List<Entry>(), since = first
-  for minute in marks.filter(mark => first < mark < end) + [end] {
+  for minute in edges.filter(edge => first < edge < end) + [end] {
     if minute == end or @shown_at(minute) != @shown_at(since) {
       entries.push(Entry { ..@shown_at(since), start: stamp(since), end: stamp(minute) })
       since = minute
@@ -158,7 +168,7 @@ fn Channel.merge(edit self, today: Int) {
 
 fn Channel.act(edit self, editor: TestClient, action: Action, today: Int) {
   match action {
-    :add_source(name) => @add_source(editor, "source {name}")
+    :add_source(name, delay) => @add_source(editor, "source {name}", delays[delay])
     :remove_source(at) => if at < @sources.size {
       expect editor.delete("{@path}/sources/{@sources.remove(at).id}").status() == 204
       @timeline.is_stale = true
@@ -167,6 +177,11 @@ fn Channel.act(edit self, editor: TestClient, action: Action, today: Int) {
       moved = @sources.remove(at)
       @sources.insert(0, moved)
       expect desk.rank(editor, @path, @sources.map(source => source.id)).status() == 200
+      @timeline.is_stale = true
+    }
+    :set_delay(at, delay) => if at < @sources.size {
+      @sources[at].delay = delays[delay]
+      expect desk.set_delay(editor, @path, @sources[at].id, delays[delay]).status() == 200
       @timeline.is_stale = true
     }
     :upload(upload) => if upload.source < @sources.size { @upload(editor, upload) }
@@ -188,13 +203,14 @@ fn Channel.act(edit self, editor: TestClient, action: Action, today: Int) {
   }
 }
 
-fn Channel.add_source(edit self, editor: TestClient, name: Str) {
+fn Channel.add_source(edit self, editor: TestClient, name: Str, delay: Int) {
   is_taken = @sources.any(source => source.name == name)
-  reply = editor.post("{@path}/sources", desk.named(name))
+  body = json.object().put("name", name).put("delay_minutes", delay)
+  reply = editor.post("{@path}/sources", body.finish())
   expect reply.status() == if is_taken { 409 } else { 201 }
   if is_taken { return }
 
-  @sources.push(Source { id: reply.int_at("id"), name })
+  @sources.push(Source { id: reply.int_at("id"), name, delay })
   @timeline.is_stale = true
 }
 
@@ -276,7 +292,7 @@ fn Channel.add_pin(edit self, editor: TestClient, pin: Showing, today: Int) {
 data Items<T> { items: List<T> }
 
 Items<T: Json> is Json
-data SourceView is Json { id: Int, name: Text, rank: Int }
+data SourceView is Json { id: Int, name: Text, rank: Int, delay_minutes: Int }
 data PinView is Json { id: Int, title: Text, start: Text, end: Text }
 
 data FileView is Json {
@@ -311,18 +327,26 @@ fn Channel.expect_same(self, editor: TestClient) {
   sources = json.decode<Items<SourceView>>(editor.get("{@path}/sources").body).items
   expect sources.size == @sources.size
   for at, source in @sources {
-    expect sources[at] == SourceView { id: source.id, name: source.name, rank: at + 1 }
+    expect sources[at]
+      == SourceView { id: source.id, name: source.name, rank: at + 1, delay_minutes: source.delay }
     expect json.decode<Items<FileView>>(editor.get("{@path}/sources/{source.id}/files").body).items
       == source.files.map(file => source.view_of(file))
   }
 }
 
 // A channel begins with pins and with sources that disagree, so that even a short run has
-// something to spoil. Its first two sources may have reissues. Both channels use the same names.
-fn busy_channel(editor: TestClient, name: Str, drawn: [Sketch; 6], reissues: Reissues) -> Channel {
+// something to spoil. Its sources may be delayed, and the first two may have reissues. Both
+// channels use the same names.
+fn busy_channel(
+  editor: TestClient,
+  name: Str,
+  drawn: [Sketch; 6],
+  reissues: Reissues,
+  delayed: [Pick; 3],
+) -> Channel {
   var channel = Channel { path: new_channel(editor, name) }
   for at in 0..3 {
-    channel.add_source(editor, "source {at}")
+    channel.add_source(editor, "source {at}", delays[delayed[at]])
     film = Sketch { first: 2 + at, extra_marks: 3, id: :film, title: :film }
     lines: List<Sketch> = [film, drawn[at], drawn[at + 3]]
     channel.upload(editor, Upload { source: at, name: :a, lines, replaces: false })
@@ -340,17 +364,18 @@ fn busy_channel(editor: TestClient, name: Str, drawn: [Sketch; 6], reissues: Rei
   channel
 }
 
-test "the routes agree with a plain model, whatever is uploaded, ranked, removed and pinned" (
+test "the routes agree with a plain model, whatever is uploaded, ranked, delayed, removed and pinned" (
   drawn: [Sketch; 6],
   reissues: Reissues,
+  delayed: [[Pick; 3]; 2],
   steps: Steps,
 ) {
   set_time_limit(5m)
   with_server(() => {
     editor = signed_in("admin")
     var channels = [
-      busy_channel(editor, "One", drawn, reissues),
-      busy_channel(editor, "Two", drawn, reissues.reversed()),
+      busy_channel(editor, "One", drawn, reissues, delayed[0]),
+      busy_channel(editor, "Two", drawn, reissues.reversed(), delayed[1]),
     ]
     var today = 0
 
