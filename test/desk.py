@@ -3,6 +3,7 @@ import contextlib, datetime, json, os, subprocess, time, urllib.error, urllib.re
 
 URL = os.environ["URL"]
 QUOTA, WINDOW, MAX_BODY = 100_000, 28 * 24 * 60, 20 << 20
+DAY = 24 * 60
 PASSWORD = "a password for this script"
 WIDE = "\N{TELEVISION}"  # Four bytes, which is the most that a character takes.
 token = ""
@@ -31,6 +32,17 @@ def stamp(minute):
 
 def minute_of(text):
     return int(datetime.datetime.fromisoformat(text.replace("Z", "+00:00")).timestamp()) // 60
+
+
+def today():
+    return int(time.time()) // 60 // DAY * DAY
+
+
+# The window moves at midnight, so a script that depends on its start doesn't begin just before it.
+def wait_if_near_midnight():
+    seconds_left = (today() + DAY) * 60 - time.time()
+    if seconds_left < 120:
+        time.sleep(seconds_left + 1)
 
 
 def line(program_id, title, start, end):

@@ -1,16 +1,10 @@
 #!/usr/bin/env python3
 # Merges channels that are at their quota and have many issues, on the built program.
-import random, time
+import random
 from desk import (
-    QUOTA, WINDOW, call, line, minute_of, new_channel, new_source, part, running_server, stamp, upload,
-    upload_in_full_files, upload_parts,
+    DAY, QUOTA, WINDOW, call, line, minute_of, new_channel, new_source, part, running_server, stamp, today, upload,
+    upload_in_full_files, upload_parts, wait_if_near_midnight,
 )
-
-DAY = 24 * 60
-
-
-def today():
-    return int(time.time()) // 60 // DAY * DAY
 
 
 def all_files(source):
@@ -64,11 +58,7 @@ def short_issues_cut_every_long_program():
     ]
 
 
-# The window moves at midnight, so this doesn't start just before it.
-seconds_left = (today() + DAY) * 60 - time.time()
-if seconds_left < 120:
-    time.sleep(seconds_left + 1)
-
+wait_if_near_midnight()
 with running_server():
     only_the_latest_of_200_issues_shows()
     short_issues_cut_every_long_program()
