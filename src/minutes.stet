@@ -5,20 +5,19 @@ import time
 const first_minute = -1_036_120_320
 const last_minute = 4_223_371_679
 
-// Counted from the start of 1970 in UTC.
-pub type Minute = Int where first_minute <= it <= last_minute
-
 const max_delay = 1_440
 
 // How many minutes late a source's schedule is shown.
 pub type Delay = Int where 0 <= it <= max_delay
 
-// A delay can take an end past the last Minute. It's kept exact until it's shown, since the sooner
-// end can decide which of two programs wins.
-pub type End = Int where first_minute <= it <= last_minute + max_delay
+// Counted from the start of 1970 in UTC. A delay can take a program's end past the year 9999.
+// That's kept exact until it's shown, since the sooner end can decide which of two programs wins.
+pub type Minute = Int where first_minute <= it <= last_minute + max_delay
+
+pub type WritableMinute = Int where first_minute <= it <= last_minute
 
 // The minutes from `start` up to, but not including, `end`.
-pub data Span { start: Minute, end: End } where start < end
+pub data Span { start: Minute, end: Minute } where start < end
 
 pub fn Span.length(self) -> Int { @end - @start }
 
@@ -53,10 +52,10 @@ pub fn window_at(now: Moment) -> Span {
 }
 
 // A minute as requests, replies and schedule files write it, which is RFC 3339 with any offset.
-pub data Time { minute: Minute }
+pub data Time { minute: WritableMinute }
 
 // An end that's past the year 9999 shows as that year's last minute.
-pub fn Time.of_end(end: End) -> Time { Time { minute: min(end, last_minute) } }
+pub fn Time.of_end(end: Minute) -> Time { Time { minute: min(end, last_minute) } }
 
 pub Time is Shown {
   fn text(self) -> Text { "{time.Timestamp.of(Moment.from_seconds(@minute * 60))}" }
@@ -68,7 +67,7 @@ pub Time is FromText {
   fn read(text: Str) -> Time? {
     moment = try time.parse(text)
     if moment.micros() % 60_000_000 != 0 { return none }
-    Time { minute: try Minute.of(moment.seconds() / 60) }
+    Time { minute: try WritableMinute.of(moment.seconds() / 60) }
   }
 }
 

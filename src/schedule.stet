@@ -3,7 +3,7 @@ import error
 import json { Json }
 import sql { Row }
 import ./merge { Entry, Issues, Program }
-import ./minutes { End, Minute, Span, covers }
+import ./minutes { Minute, Span, covers }
 
 part schedule_rows
 
@@ -27,7 +27,7 @@ pub data EntryRow is Row {
   source: Text? = none,
   program_id: Text? = none,
   program_start_minute: Minute? = none,
-  program_end_minute: End? = none,
+  program_end_minute: Minute? = none,
   issued_minute: Minute? = none,
 }
 
