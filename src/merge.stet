@@ -204,6 +204,40 @@ pub proof fn order_is_ignored(
   prove winners_of(window, ordered, issues) == winners_of(window, ordered, shuffled_issues)
 }
 
+// Whether `shown` is just `sent`, but that many minutes later.
+spec fn is_delayed_copy(sent: Program, delay: Int, shown: Program) -> Bool {
+  minutes.is_delayed(sent.span, delay, shown.span) and shown == Program { ..sent, span: shown.span }
+}
+
+// A +1 channel doesn't differ from its parent. When a source's listings and issues are delayed,
+// each listing keeps the same minutes against the rest of them, only later.
+pub proof fn delay_only_moves(
+  source: Text,
+  delay: Int,
+  sent: [Program],
+  sent_issues: Issues,
+  shown: [Program],
+  shown_issues: Issues,
+) {
+  require shown.size == sent.size
+  require every at, program in sent {
+    program.origin is :feed(_, name)
+      and name == source
+      and is_delayed_copy(program, delay, shown[at])
+  }
+
+  require sent_issues.get(source) is some(own)
+    and shown_issues.get(source) is some(delayed)
+    and reissues.are_delayed(own, delay, delayed)
+
+  claim every at, program in sent {
+    every minute: Int {
+      keeps(shown, shown_issues, shown[at], minute + delay)
+        == keeps(sent, sent_issues, program, minute)
+    }
+  }
+}
+
 fn by_precedence(programs: [Program]) -> List<Program> {
   claim is_permutation(result, programs) and is_ordered(result)
 
