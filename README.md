@@ -1,6 +1,6 @@
 # Program Guide Merger
 
-An HTTP service on Postgres for a listings desk. Editors rank each channel's sources, upload their schedule files and pin corrections. A merge, each night or on request, makes one timeline of the next four weeks. A higher-ranked program splits a lower one, a source's reissued schedule supersedes its earlier ones, and minutes that nobody lists become "No listing". NOTES.md has the rules, and the choices made where SPEC.md is silent.
+An HTTP service on Postgres for a listings desk. Editors rank each channel's sources, upload their schedule files and pin corrections. A merge, each night or on request, makes one timeline of the next four weeks. A higher-ranked program splits a lower one, a source's reissued schedule supersedes its earlier ones, a source can be delayed for a +1 channel, and minutes that nobody lists become "No listing". NOTES.md has the rules, and the choices made where SPEC.md is silent.
 
 ## Running it
 Postgres 14 or later has to be installed. This builds the server, and runs it at http://127.0.0.1:8080 on a development database:
@@ -8,7 +8,7 @@ Postgres 14 or later has to be installed. This builds the server, and runs it at
     export ADMIN_NAME=admin ADMIN_PASSWORD='choose a long password'
     stet run
 
-Those two settings make the first account. In production, also set `DATABASE_URL`, and `HOST`, `PORT` and `HOSTS` as needed, and put TLS in front. Several copies can share a database. One that freezes can hold up the channels that it was changing for two minutes. Merging a channel at its quota, with the longest titles, takes about 5 seconds and 1 GB, and a copy may run four merges at once. Each million dated files in its window add about a second. When upgrading from a build without `issued`, stop its copies first: they would ignore reissues, and can't start on the new tables.
+Those two settings make the first account. In production, also set `DATABASE_URL`, and `HOST`, `PORT` and `HOSTS` as needed, and put TLS in front. Several copies can share a database. One that freezes can hold up the channels that it was changing for two minutes. Merging a channel at its quota, with the longest titles, takes about 5 seconds and 1 GB, and a copy may run four merges at once. Each million dated files in its window add about a second. When upgrading from a build without `issued` or `delay_minutes`, stop its copies first: they would ignore reissues or delays, and can't start on the new tables.
 
 In another terminal, on a new database:
 
@@ -42,7 +42,8 @@ All but `/login` and `/healthz` need the token. A failure is `{"error": code, "m
 | `POST /password` | Takes `password` and `new_password`. It ends the editor's sessions, and returns a new token |
 | `GET`, `POST /editors`, `DELETE /editors/:id` | For the admin only. A new editor has a `name` and a first `password` |
 | `GET`, `POST /channels` | A channel has a `name` |
-| `GET`, `POST /channels/:id/sources`, `DELETE …/:id` | A source has a `name`. They're listed by `rank`, where 1 is the highest |
+| `GET`, `POST /channels/:id/sources`, `DELETE …/:id` | A source has a `name`, and a `delay_minutes` that's 0 unless it's sent. They're listed by `rank`, where 1 is the highest |
+| `PUT /channels/:id/sources/:id/delay` | Sets the source's `delay_minutes`, and returns the source |
 | `PUT /channels/:id/ranking` | Takes all of the channel's `source_ids`, highest first |
 | `GET`, `POST /channels/:id/sources/:id/files`, `DELETE …/:id` | Takes a multipart form of one or more named files, and no other fields. `?issued=`, `from` and `to` date them, as below. A file name that the source already has for that issue time, or undated for an undated upload, is refused, unless you add `?replace=true` |
 | `POST /channels/:id/merge` | Merges now, and returns `entry_count` and `no_listing_minutes` |
@@ -55,12 +56,14 @@ Channels and files are listed in pages: pass a page's `next` as `?after=`.
 
 **A reissue** is uploaded with `?issued=`, the time when the source issued it, and perhaps with both `from` and `to`. Write an offset's `+` as `%2B`. Each file of the form is then the source's whole schedule for its period, and supersedes the source's earlier and undated files there, even where it lists nothing. The period runs from the file's first start to its last end, and takes in `from` to `to`, so a file with only a header can cancel one. A dated file shows `issued`, and its period as `from` and `to`. Every file shows `is_superseded`, which is true if later issues cover its whole period, so that it's safe to remove.
 
-**A timeline's entry** has `start`, `end`, `title` and `kind`, which is `feed`, `pin` or `no_listing`. A feed's entry names the `source` that won it, and its file's `issued` if that's dated. The pieces of one program share its `program_id`, `program_start` and `program_end`. A change to sources, ranks or files shows at the next merge, and until then the timeline says `is_stale`.
+**A delay** is a whole number of minutes from 0 to 1,440. For a +1 channel, set it to 60 and upload the parent's files as they are. A merge takes the source's listings, and its reissues' periods, as that much later. Entries show the delayed times, with the last minute of 9999 for a `program_end` beyond it. Pins, `issued` and the list of files keep the times that were sent.
 
-**Limits.** An upload can be 20 MiB, a title 200 characters, and a name or a program's id 100. A channel can have 100 sources, 5,000 pins, and 100,000 listings that end after its window starts, superseded or not.
+**A timeline's entry** has `start`, `end`, `title` and `kind`, which is `feed`, `pin` or `no_listing`. A feed's entry names the `source` that won it, and its file's `issued` if that's dated. The pieces of one program share its `program_id`, `program_start` and `program_end`. A change to sources, ranks, delays or files shows at the next merge, and until then the timeline says `is_stale`.
+
+**Limits.** An upload can be 20 MiB, a title 200 characters, and a name or a program's id 100. A channel can have 100 sources, 5,000 pins, and 100,000 listings that end after its window starts, superseded or not. That goes by their delayed ends, so a longer delay can get 409 `quota`.
 
 ## What's proved, checked and tested
-**Proved of the entries that a merge hands to the database** (src/merge.stet and src/schedule_rows.stet), for any window, listings, issues and pins. A listing covers its minutes, except those in the period of a later issue of its own source.
+**Proved of the entries that a merge hands to the database** (src/merge.stet and src/schedule_rows.stet), for any window, listings, issues and pins. Their times are the delayed ones. A listing covers its minutes, except those in the period of a later issue of its own source.
 - Every minute of the window is in exactly one entry, and no entry reaches outside it.
 - No minute shows a source's listing when a later issue of that source has the minute in its period.
 - No minute goes to a lower-ranked source when a higher-ranked one covers it, to a feed when a pin covers it, or to filler when anything covers it. So an issue supersedes no pin, nothing of another source's and nothing outside its period.
@@ -68,7 +71,13 @@ Channels and files are listed in pages: pass a page's `next` as `?after=`.
 - A listed program's pieces add up to exactly the minutes that it covers and that no pin or other program beats it for. This takes a source's name to have one rank, which the database ensures.
 - The same listings and issues in any order give the same entries.
 
-**Proved of what goes into a merge** (src/uploads.stet and src/timelines.stet): each source that's found for the channel is asked for its listings and its issues, and just those are merged, each listing with its own source's rank and the issue time that was found with it. The window is 28 days from the last midnight in UTC.
+**Proved of what goes into a merge** (src/uploads.stet and src/timelines.stet): each source that's found for the channel is asked for the listings and issues that its delay puts in the window, and just those are merged, each listing with its own source's rank and the issue time that was found with it. The window is 28 days from the last midnight in UTC.
+
+**Proved of delays** (src/uploads.stet and src/merge.stet):
+- Each listing and period is merged exactly its own source's delay later than the times that were found for it. So no other source's delay moves it, and at 0 it isn't moved. Pins are merged with their own times.
+- Among one source's listings and issues, a delay never changes which listing keeps a minute. It keeps the same minutes, that much later.
+
+It's only tested that setting a delay changes no stored listing or other source, so that going back to 0 restores the timeline. So are the 400s, the quota, and showing an end past the year 9999.
 
 **Proved of dated files** (src/reissues.stet): the period that's worked out is the shortest that takes in the listings and the `from` and `to` that it's given. A file is found to be superseded exactly when later issues, among those that were found, cover every minute of its period. Leaving its period out then brings nothing back. Reading the query, refusing a wrongly dated upload, and saving, finding and showing these are only tested.
 
@@ -79,13 +88,13 @@ Channels and files are listed in pages: pass a page's `next` as `?after=`.
 
 **Proved of the routes** (src/main.stet): all but `/login` and `/healthz` require a sign-in, and only the functions that are listed there write to the app's tables. The compiler refuses any statement that would write a timeline or a pin, so those only change by a merge.
 
-**The proofs stop at SQL.** They don't know what a statement reads or changes. So it's only tested that the queries find the right sources, ranks, listings and issues, that a change goes to the channel that it names and touches only its own rows, and that what's stored is what the routes return.
+**The proofs stop at SQL.** They don't know what a statement reads or changes. So it's only tested that the queries find the right sources, ranks, delays, listings and issues, that a change goes to the channel that it names and touches only its own rows, and that what's stored is what the routes return.
 
 **Checked at every save:** the stored entries cover the window with no gap or overlap, each pin has all of its minutes in the window, and each piece lies inside its program. Otherwise nothing is saved. It's only tested that this check passes every valid change.
 
 **Only tested:**
-- src/model.tests compares two channels' timelines, pins, sources and files with a plain model, after each of a drawn series of uploads, reissues, replacements, rankings, removals, pins, merges, restarts and nights.
-- Adding a pin, and an upload that replaces files, are each saved whole or not at all under simulated crashes and database faults. Both are also raced against other editors' changes, and so are reissues. A run tries a sample of the faults and orders, and `stet test --for 5m` tries more.
+- src/model.tests compares two channels' timelines, pins, sources and files with a plain model, after each of a drawn series of uploads, reissues, replacements, rankings, delays, removals, pins, merges, restarts and nights.
+- Adding a pin, and an upload that replaces files, are each saved whole or not at all under simulated crashes and database faults. Both are also raced against other editors' changes, and so are reissues and delays. A run tries a sample of the faults and orders, and `stet test --for 5m` tries more.
 - Every change waits for its channel's lock in the database, and a burst of them leaves connections for reading and for other channels.
 - An upload saves every part of its form, each under exactly the name that was sent, or it's refused.
-- Other tests cover reading files and times, file names, data from before files had dates, `is_stale`, passwords and sessions, and the nightly job with its retries. test/largest.py runs a channel at its quota of listings through the built program, test/reissued.py does so with hundreds and thousands of issues, and test/busy.py merges four such channels at once while editors change others.
+- Other tests cover reading files and times, file names, data from before files had dates and sources had delays, `is_stale`, passwords and sessions, and the nightly job with its retries. test/largest.py runs a channel at its quota of listings through the built program, test/reissued.py does so with hundreds and thousands of issues, test/delayed.py with 100 different delays, and test/busy.py merges four such channels at once while editors change others.

@@ -14,7 +14,7 @@ import ./timelines
 pub type Name = Text
   where not it.is_blank() and it.char_count() <= 100, "must be 1 to 100 characters"
 
-// `revision` counts the changes to its sources, their ranking and their files.
+// `revision` counts the changes to its sources, their ranking, their delays and their files.
 pub data Channel is Json, Row { id: Int, name: Text, revision: Int }
 
 type Channels {}

@@ -130,7 +130,7 @@ fn StoredEntry.view(self) -> EntryView {
 
 data Period is http.Query { from: Time? = none, to: Time? = none }
 
-// It's stale if the sources, their ranking or their files have changed since it was merged.
+// It's stale if the sources, their ranking, delays or files have changed since it was merged.
 data TimelineView is Json {
   start: Time,
   end: Time,
