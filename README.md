@@ -63,32 +63,34 @@ Channels and files are listed in pages: pass a page's `next` as `?after=`.
 **Limits.** An upload can be 20 MiB, a title 200 characters, and a name or a program's id 100. A channel can have 100 sources, 5,000 pins, and 100,000 listings that end after its window starts, superseded or not. That goes by their delayed ends, so a longer delay can get 409 `quota`.
 
 ## What's proved, checked and tested
-**Proved of the entries that a merge hands to the database** (src/merge.stet and src/schedule_rows.stet), for any window, listings, issues and pins. Their times are the delayed ones. A listing covers its minutes, except those in the period of a later issue of its own source.
+**Proved of the entries that a merge hands to the database** (src/merge.stet and src/schedule_rows.stet), for any window, listings, issues and pins. An issue is a dated file, and the times of listings and periods are the delayed ones. A listing covers its minutes, except those in the period of a later issue of its own source.
 - Every minute of the window is in exactly one entry, and no entry reaches outside it.
 - No minute shows a source's listing when a later issue of that source has the minute in its period.
 - No minute goes to a lower-ranked source when a higher-ranked one covers it, to a feed when a pin covers it, or to filler when anything covers it. So an issue supersedes no pin, nothing of another source's and nothing outside its period.
 - Each entry is filler, or has the title, id, source, times and issue time of one of those programs or pins and lies inside it.
-- A listed program's pieces add up to exactly the minutes that it covers and that no pin or other program beats it for. This takes a source's name to have one rank, which the database ensures.
+- A listed program's pieces add up to exactly the minutes that it keeps. Those are the minutes of the window that it covers, less any that go to a pin, to a higher source, or to another of its source's listings by NOTES.md's rule for overlaps. This assumes that a channel's sources have different names, which the database ensures.
 - The same listings and issues in any order give the same entries.
 
-**Proved of what goes into a merge** (src/uploads.stet and src/timelines.stet): each source that's found for the channel is asked for the listings and issues that its delay puts in the window, and just those are merged, each listing with its own source's rank and the issue time that was found with it. The window is 28 days from the last midnight in UTC.
+**Proved of what goes into a merge** (src/uploads.stet and src/timelines.stet): the window is 28 days from the last midnight in UTC. For each of the channel's sources, the database is asked for the listings and issues that fall in the window once they're delayed. All that it returns is merged, and no other listing or issue is. Each listing keeps its source's rank and its file's issue time.
 
 **Proved of delays** (src/uploads.stet and src/merge.stet):
-- Each listing and period is merged exactly its own source's delay later than the times that were found for it. So no other source's delay moves it, and at 0 it isn't moved. Pins are merged with their own times.
-- Among one source's listings and issues, a delay never changes which listing keeps a minute. It keeps the same minutes, that much later.
+- Each listing and period is merged exactly its own source's delay later than the times that the database returned. So no other source's delay moves it, and at 0 it isn't moved. Pins are merged with their own times.
+- Where a source's own listings overlap or supersede each other, the same one wins with a delay as without, only that much later. A pin, a higher source or the window's edge can still cut it differently.
 
-It's only tested that setting a delay changes no stored listing or other source, so that going back to 0 restores the timeline. So are the 400s, the quota, and showing an end past the year 9999.
+It's only tested that setting a delay changes no stored listing or other source, so that going back to 0 restores the timeline. So are refusing a faulty delay, the quota of listings, and showing an end past the year 9999.
 
-**Proved of dated files** (src/reissues.stet): the period that's worked out is the shortest that takes in the listings and the `from` and `to` that it's given. A file is found to be superseded exactly when later issues, among those that were found, cover every minute of its period. Leaving its period out then brings nothing back. Reading the query, refusing a wrongly dated upload, and saving, finding and showing these are only tested.
+**Proved of dated files** (src/reissues.stet): a file's period is the shortest that takes in its listings and its `from` and `to`. It counts as superseded exactly when later issues cover every minute of that period, and removing it then brings back no older listing. The proofs cover just those calculations. It's only tested that they're given the right listings and issues, that their answers are saved and shown, and that a wrongly dated upload is refused.
 
 **Proved of pins, for every change to a timeline** (src/schedule.stet and src/pins.stet):
 - A pin stays as it is until it ends before the window, or a request removes that very pin. Adding or removing one leaves the others alone.
 - A new pin passes the rules for pins exactly when it isn't past, shares no minute with another, and is within the quota. It's then kept with the title and times that were sent.
 - No change pins a minute twice.
 
-**Proved of the routes** (src/main.stet): all but `/login` and `/healthz` require a sign-in, and only the functions that are listed there write to the app's tables. The compiler refuses any statement that would write a timeline or a pin, so those only change by a merge.
+**Proved of the routes** (src/main.stet): all but `/login` and `/healthz` require a sign-in, and only the functions that are listed there write channels, sources, files, timelines or pins. It's only tested that just the admin manages editors.
 
-**The proofs stop at SQL.** They don't know what a statement reads or changes. So it's only tested that the queries find the right sources, ranks, delays, listings and issues, that a change goes to the channel that it names and touches only its own rows, and that what's stored is what the routes return.
+Timelines and pins only change by a merge. The compiler refuses any other statement that would write them, except in src/timelines.stet, which may use unchecked SQL. No statement there does today.
+
+**The proofs stop at SQL.** They don't know what a statement reads or changes. So it's only tested that the queries find the right sources, ranks, delays, listings and issues, that a change goes to the channel that it names and touches only its own rows, that two changes at once take turns, and that what's stored is what the routes return.
 
 **Checked at every save:** the stored entries cover the window with no gap or overlap, each pin has all of its minutes in the window, and each piece lies inside its program. Otherwise nothing is saved. It's only tested that this check passes every valid change.
 
