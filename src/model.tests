@@ -229,6 +229,10 @@ fn Dating.issue(self, programs: [Showing]) -> Issue? {
       return none
     }
 
+    if programs.any(one => period.start - one.start > 720 or one.end - period.end > 720) {
+      return none
+    }
+
     spans.push(period)
   }
 

@@ -312,6 +312,13 @@ fn upload(
   options: UploadOptions,
   form: multipart.Form,
 ) -> Created<Uploaded> {
+  // An upload with `from` and `to` supersedes nothing more than 12 hours outside them.
+  claim before add_file(_, _, file) {
+    if options.from is some(from) and options.to is some(to) and file.issue is some(issue) {
+      from.minute - 12 * 60 <= issue.period.start and issue.period.end <= to.minute + 12 * 60
+    }
+  }
+
   check_option_names(request)
   dating = options.dating(Clock.now())
   files = request.compute(() => parse_files(form, dating))
