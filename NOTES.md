@@ -16,6 +16,7 @@
 10. The same files, with the same issue times and periods, give the same timeline in any order of upload.
 11. A source's delay moves no pin, and no other source's listing.
 12. Setting a delay back to 0 and merging gives the timeline that the channel would have had without it.
+13. A new upload with `from` and `to` supersedes nothing more than 12 hours outside them.
 
 In rules 2 to 4, a listing doesn't cover a minute at which it's superseded. In all of them, a listing's times and an issue's period are as their source's delay leaves them.
 
@@ -33,7 +34,7 @@ In rules 2 to 4, a listing doesn't cover a minute at which it's superseded. In a
 - An upload is saved whole or not at all, and one faulty line refuses it. A time with seconds, or with no offset, is a fault.
 - A file's name says which file it replaces, so one that isn't UTF-8, or has a control character other than a tab, is refused.
 - A dated file is the source's whole schedule for its period. That runs from its first start to its last end, or is `from` to `to`, widened to take in any listing that sticks out.
-- An upload gets 400 for `from` or `to` without the other or without `issued`, `to` not after `from`, a listing with no minute between them, a dated file with no listings and no `from` and `to`, `issued` more than 24 hours ahead, or an unknown query name. An empty `issued`, `from` or `to` gets 400 too, since it would otherwise be taken as left out.
+- An upload gets 400 for `from` or `to` without the other or without `issued`, `to` not after `from`, a listing with no minute between them or with one more than 12 hours outside them, a dated file with no listings and no `from` and `to`, `issued` more than 24 hours ahead, or an unknown query name. An empty `issued`, `from` or `to` gets 400 too, since it would otherwise be taken as left out.
 - A listing is superseded at each minute in the period of a later-issued file of its source. Undated files are earlier than all dated ones and supersede nothing, and files issued at the same time don't supersede each other.
 - A name is taken only by the source's file with the same issue time, or by its undated file when the upload is undated. `?replace=true` replaces that file alone.
 - A file `is_superseded` when it's dated and later issues together cover its whole period, including any part outside the window.

@@ -54,7 +54,7 @@ Channels and files are listed in pages: pass a page's `next` as `?after=`.
 
 **A schedule file** is UTF-8 CSV with the columns `id`, `title`, `start` and `end`, in any order. Other columns are ignored, but no two may have the same name. Times, there and in requests, are RFC 3339 on a whole minute, with any offset, and an end isn't part of its program.
 
-**A reissue** is uploaded with `?issued=`, the time when the source issued it, and perhaps with both `from` and `to`. Write an offset's `+` as `%2B`. Each file of the form is then the source's whole schedule for its period, and supersedes the source's earlier and undated files there, even where it lists nothing. The period runs from the file's first start to its last end, and takes in `from` to `to`, so a file with only a header can cancel one. A dated file shows `issued`, and its period as `from` and `to`. Every file shows `is_superseded`, which is true if later issues cover its whole period, so that it's safe to remove.
+**A reissue** is uploaded with `?issued=`, the time when the source issued it, and perhaps with both `from` and `to`. Write an offset's `+` as `%2B`. Each file of the form is then the source's whole schedule for its period, and supersedes the source's earlier and undated files there, even where it lists nothing. The period runs from the file's first start to its last end, and takes in `from` to `to`, so a file with only a header can cancel one. Always send `from` and `to`: with them, a listing that starts more than 12 hours before `from` or ends more than 12 hours after `to` gets 400. Without them, one mistyped end can supersede weeks of programs. A dated file shows `issued`, and its period as `from` and `to`. Every file shows `is_superseded`, which is true if later issues cover its whole period, so that it's safe to remove.
 
 **A delay** is a whole number of minutes from 0 to 1,440. For a +1 channel, set it to 60 and upload the parent's files as they are. A merge takes the source's listings, and its reissues' periods, as that much later. Entries show the delayed times, with the last minute of 9999 for a `program_end` beyond it. Pins, `issued` and the list of files keep the times that were sent.
 
@@ -80,6 +80,8 @@ Channels and files are listed in pages: pass a page's `next` as `?after=`.
 It's only tested that setting a delay changes no stored listing or other source, so that going back to 0 restores the timeline. So are refusing a faulty delay, the quota of listings, and showing an end past the year 9999.
 
 **Proved of dated files** (src/reissues.stet): a file's period is the shortest that takes in its listings and its `from` and `to`. It counts as superseded exactly when later issues cover every minute of that period, and removing it then brings back no older listing. The proofs cover just those calculations. It's only tested that they're given the right listings and issues, that their answers are saved and shown, and that a wrongly dated upload is refused.
+
+**Proved of uploads** (src/uploads.stet): if an upload has `from` and `to`, none of its files is given a period that reaches more than 12 hours outside them. It's only tested that this is the period that's saved, and that a listing within the limit is accepted.
 
 **Proved of pins, for every change to a timeline** (src/schedule.stet and src/pins.stet):
 - A pin stays as it is until it ends before the window, or a request removes that very pin. Adding or removing one leaves the others alone.

@@ -18,9 +18,21 @@ data Line is Csv { id: ProgramId, title: Title, start: Time, end: Time }
 const columns: List<Text> = ["id", "title", "start", "end"]
 const max_columns = 1_000
 
+// How far a listing may stick out of `from` and `to`. Any more is taken for a mistyped time.
+const max_hours_outside = 12
+
+// Whether the span reaches no more than 12 hours outside the declared one.
+pub spec fn is_near(span: Span, declared: Span) -> Bool {
+  declared.start - 12 * 60 <= span.start and span.end <= declared.end + 12 * 60
+}
+
 // Fails with 400 at the first fault, since a file with a line left out would show false gaps.
 // `declared` is the upload's `from` and `to`, if it has them.
 pub fn parse(content: [u8], declared: Span? = none) -> List<Listing> {
+  claim if succeeds and declared is some(period) {
+    every listing in result { is_near(listing.span, period) }
+  }
+
   text = content.utf8() else fail error.bad_request("the file isn't UTF-8")
   var reader = csv.named_reader(text, ',', max_columns) catch e { fail e.error() }
   if not columns.all(column => reader.names.has(column)) {
@@ -32,12 +44,27 @@ pub fn parse(content: [u8], declared: Span? = none) -> List<Listing> {
     line = reader.decode<Line>() catch e { fail e.error() }
     span = minutes.between(line.start, line.end)
       else fail error.bad_request("end: must be after start, on line {reader.line}")
-    if declared is some(period) and (span.end <= period.start or period.end <= span.start) {
-      fail error.bad_request("the listing has no minute between from and to, on line {reader.line}")
-    }
-
+    if declared is some(period) { check_fits(span, period, reader.line) }
     listings.push(Listing { id: line.id, title: line.title, span })
   }
 
   listings
+}
+
+fn check_fits(span: Span, declared: Span, line: Int) {
+  if span.end <= declared.start or declared.end <= span.start {
+    fail error.bad_request("the listing has no minute between from and to, on line {line}")
+  }
+
+  if declared.start - span.start > max_hours_outside * 60 {
+    fail error.bad_request(
+      "start: can't be more than {max_hours_outside} hours before from, on line {line}"
+    )
+  }
+
+  if span.end - declared.end > max_hours_outside * 60 {
+    fail error.bad_request(
+      "end: can't be more than {max_hours_outside} hours after to, on line {line}"
+    )
+  }
 }

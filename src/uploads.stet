@@ -312,11 +312,9 @@ fn upload(
   options: UploadOptions,
   form: multipart.Form,
 ) -> Created<Uploaded> {
-  // An upload with `from` and `to` supersedes nothing more than 12 hours outside them.
-  claim before add_file(_, _, file) {
-    if options.from is some(from) and options.to is some(to) and file.issue is some(issue) {
-      from.minute - 12 * 60 <= issue.period.start and issue.period.end <= to.minute + 12 * 60
-    }
+  // Its files are held to the `from` and `to` that were sent.
+  claim before parse_files(_, dated) {
+    dated?.declared?.start == options.from?.minute and dated?.declared?.end == options.to?.minute
   }
 
   check_option_names(request)
@@ -344,6 +342,13 @@ fn upload(
 }
 
 fn parse_files(form: multipart.Form, dating: Dating?) -> List<ParsedFile> {
+  // An upload with `from` and `to` supersedes nothing more than 12 hours outside them.
+  claim if succeeds and dating?.declared is some(declared) {
+    every file in result {
+      if file.issue is some(issue) { schedule_file.is_near(issue.period, declared) }
+    }
+  }
+
   // A part with no file name is read as a field, even if it's a schedule.
   if not form.fields.all.is_empty() {
     fail error.bad_request("each part of the form must be a file with a name")
