@@ -71,11 +71,13 @@ pub fn period(from: Str, to: Str) -> Text { "&from=2027-03-02T{from}:00Z&to=2027
 
 // Each file is a name, and the lines after the header.
 pub fn upload(editor: TestClient, path: Str, files: [(Text, Text)]) -> Reply {
-  contents = files.map(file => "id,title,start,end\n{file.1}")
+  upload_whole(editor, path, files.map(file => (file.0, "id,title,start,end\n{file.1}")))
+}
+
+// Each file is a name, and all of its text.
+pub fn upload_whole(editor: TestClient, path: Str, files: [(Text, Text)]) -> Reply {
   var parts = List<multipart.Part>()
-  for at, file in files {
-    parts.push(:file("file", file.0, "text/csv", contents[at].bytes))
-  }
+  for file in files { parts.push(:file("file", file.0, "text/csv", file.1.bytes)) }
 
   form = multipart.encode(parts) catch e { panic("the form can't be written: {e}") }
   editor.with_header("content-type", form.content_type).call_with_bytes("POST", path, form.body)

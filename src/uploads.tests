@@ -177,6 +177,50 @@ test "a name is taken, and a file is replaced, only within one issue time" {
   })
 }
 
+// A schedule whose fifth column is ignored. `notes` begins with that column's name.
+fn file_with_notes(notes: [Str; 4]) -> Text {
+  """
+    id,title,start,end,{notes[0]}
+    news,News,2027-03-02T00:00:00Z,2027-03-02T00:30:00Z,{notes[1]}
+    quiz,Quiz,2027-03-02T00:30:00Z,2027-03-02T01:00:00Z,{notes[2]}
+    film,Film,2027-03-02T01:00:00Z,2027-03-02T01:30:00Z,{notes[3]}
+
+    """
+}
+
+test "two stray quotes that would swallow listings get 400, and nothing is saved" {
+  in_titles = file_with_notes(["note", "", "", ""])
+    .replace("News", `"Weird Al`)
+    .replace("Film", `Best of 12"`)
+  (text, line_number) = each(
+    (file_with_notes(["note", `"Weird`, "", `on 12"`]), 2),
+    (in_titles, 2),
+    (file_with_notes([`"note`, `on 12"`, "", ""]), 1),
+  )
+  ending = each("\n", "\r\n")
+  with_server(() => {
+    editor = signed_in("admin")
+    files = new_files(editor)
+    refused = desk.upload_whole(editor, files, [("a.csv", text.replace("\n", ending))])
+    expect refused.status() == 400
+    expect refused.text_at("message")
+      == "a.csv: a cell has both a line break and a date, so look for a stray quote, on line {line_number}"
+    expect editor.get(files).int_at("items.size") == 0
+  })
+}
+
+test "one cell can have a line break, and another a date" {
+  with_server(() => {
+    editor = signed_in("admin")
+    synopsis = "\"Headlines, sport,\nweather, travel, and more.\""
+    text = file_with_notes(["note", synopsis, "First shown 2026-03-01", ""])
+    reply = desk.upload_whole(editor, new_files(editor), [("a.csv", text)])
+    expect reply.status() == 201 and reply.int_at("items.0.listing_count") == 3
+    expect desk.merged(editor, "/channels/1")
+      == "News 00:00-00:30, Quiz 00:30-01:00, Film 01:00-01:30"
+  })
+}
+
 fn named_part(name: [u8]) -> List<u8> { concat([`; filename="`, name, `"`]) }
 
 test "a schedule that's sent without a file name isn't silently left out" {
