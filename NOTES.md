@@ -32,6 +32,7 @@ In rules 2 to 4, a listing doesn't cover a minute at which it's superseded. In a
 - The quota of listings goes by their delayed ends, so a change of delay that would take the channel over it is refused.
 - A schedule file is CSV.
 - An upload is saved whole or not at all, and one faulty line refuses it. A time with seconds, or with no offset, is a fault.
+- In a cell that's refused for having a line break and a date, the break is an LF or a CR, and the date is any that exists, even in the middle of a word or a number. So `0800-55-12` isn't one.
 - A file's name says which file it replaces, so one that isn't UTF-8, or has a control character other than a tab, is refused.
 - A dated file is the source's whole schedule for its period. That runs from its first start to its last end, or is `from` to `to`, widened to take in any listing that sticks out.
 - An upload gets 400 for `from` or `to` without the other or without `issued`, `to` not after `from`, a listing with no minute between them or with one more than 12 hours outside them, a dated file with no listings and no `from` and `to`, `issued` more than 24 hours ahead, or an unknown query name. An empty `issued`, `from` or `to` gets 400 too, since it would otherwise be taken as left out.
