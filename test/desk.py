@@ -1,5 +1,5 @@
 # Helpers for the scripts that run the built program.
-import contextlib, datetime, json, os, subprocess, time, urllib.error, urllib.request
+import contextlib, datetime, json, os, signal, subprocess, time, urllib.error, urllib.parse, urllib.request
 
 URL = os.environ["URL"]
 QUOTA, WINDOW, MAX_BODY = 100_000, 28 * 24 * 60, 20 << 20
@@ -9,6 +9,7 @@ WIDE = "\N{TELEVISION}"  # Four bytes, which is the most that a character takes.
 token = ""
 
 
+# To call another copy of the server, put its URL in front of the path.
 def call(method, path, body=None, content_type="application/json", status=200):
     if isinstance(body, dict):
         body = json.dumps(body).encode()
@@ -17,7 +18,8 @@ def call(method, path, body=None, content_type="application/json", status=200):
         headers["authorization"] = f"Bearer {token}"
     began = time.monotonic()
     try:
-        reply = urllib.request.urlopen(urllib.request.Request(URL + path, body, headers, method=method))
+        url = urllib.parse.urljoin(URL, path)
+        reply = urllib.request.urlopen(urllib.request.Request(url, body, headers, method=method))
     except urllib.error.HTTPError as refusal:
         reply = refusal
     text = reply.read()
@@ -84,7 +86,7 @@ def new_source(channel, name):
 def wait_until_up(server):
     for _ in range(600):
         try:
-            return urllib.request.urlopen(f"{URL}/healthz").close()
+            return urllib.request.urlopen(f"{server.url}/healthz").close()
         except OSError:
             assert server.poll() is None, "the server stopped"
             time.sleep(0.1)
@@ -97,10 +99,12 @@ def running_server(**settings):
     global token
     env = {**os.environ, "ADMIN_NAME": "admin", "ADMIN_PASSWORD": PASSWORD, **settings}
     server = subprocess.Popen(os.environ["PROGRAM"], env=env)
+    server.url = f"http://127.0.0.1:{env['PORT']}"
     try:
         wait_until_up(server)
         token = call("POST", "/login", {"name": "admin", "password": PASSWORD})["token"]
         yield server
     finally:
+        server.send_signal(signal.SIGCONT)
         server.terminate()
         server.wait()
