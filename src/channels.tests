@@ -1,7 +1,7 @@
 import keys
 import tasks
 import server/db { Db }
-import server/scenarios { Reply, TestClient, wait }
+import server/scenarios { Reply, TestClient, kill, start, wait }
 import server/test_db
 import ./desk { new_channel, new_editor, new_source, signed_in, with_server }
 
@@ -33,6 +33,48 @@ fn with_channels_locked(count: Int, meanwhile: fn()) {
       panic("{e}")
     }
   }
+}
+
+// Locks the first channel for ten minutes, as a frozen copy does whose transaction isn't idle.
+// Returns whether its change was saved.
+fn stall_in_a_change() -> Bool {
+  var other_copy = test_db.of_scene()
+  other_copy.idle_transaction_timeout = none
+  with db.Pool = db.new_pool(), Db = other_copy {
+    db.transaction_no_retry(tx => {
+      mark_stale(edit tx, lock(edit tx, 1))
+      wait(10m)
+    }) catch _ {
+      return false
+    }
+  }
+
+  true
+}
+
+test "a change that has stalled keeps its channel for two minutes, and then saves nothing" {
+  (begins_after, restarts) = (each(0s, 50s, 119s), each(false, true))
+  with_server(() => {
+    editor = signed_in("admin")
+    channel = new_channel(editor, "One")
+    wait(begins_after)
+    (is_saved, _) = tasks.all(
+      () => stall_in_a_change(),
+      () => {
+        began = Clock.now()
+        wait(110s)
+        if restarts {
+          kill()
+          start([])
+        }
+
+        expect editor.post("{channel}/sources", desk.named("feed")).status() == 201
+        expect 119s <= Clock.now() - began <= 123s
+      },
+    )
+
+    expect not is_saved and editor.get("/channels").int_at("items.0.revision") == 1
+  })
 }
 
 test "merges that are waiting for one channel don't hold up another" {
