@@ -8,7 +8,13 @@ Postgres 14 or later has to be installed. This builds the server, and runs it at
     export ADMIN_NAME=admin ADMIN_PASSWORD='choose a long password'
     stet run
 
-Those two settings make the first account. In production, also set `DATABASE_URL`, and `HOST`, `PORT` and `HOSTS` as needed, and put TLS in front. Several copies can share a database. One that freezes can hold up the channels that it was changing for two minutes. Merging a channel at its quota, with the longest titles, takes about 5 seconds and 1 GB, and a copy may run four merges at once. Each million dated files in its window add about a second. When upgrading from a build without `issued` or `delay_minutes`, stop its copies first: they would ignore reissues or delays, and can't start on the new tables.
+Those two settings make the first account. In production, also set `DATABASE_URL`, and `HOST`, `PORT` and `HOSTS` as needed, and put TLS in front. Merging a channel at its quota, with the longest titles, takes about 5 seconds and 1 GB, and a copy may run four merges at once. Each million dated files in its window add about a second. When upgrading from a build without `issued` or `delay_minutes`, stop its copies first: they would ignore reissues or delays, and can't start on the new tables.
+
+Several copies can share a database. One that freezes holds up the channels that it was changing for two minutes and a few seconds at most. Any other copy then ends its database sessions with `pg_terminate_backend`, and those changes save nothing. These set-ups aren't covered:
+- **No other copy is running.** Start one, or kill the frozen one.
+- **The other copies can't end its sessions.** Give every copy the same database role, leave that role the right to call `pg_terminate_backend`, and keep `SQL_POOL` at 2 or more. Otherwise, have a health check on `/healthz` kill a copy that has stopped answering.
+- **The frozen copy is an older build,** which doesn't mark its changes for the others. Kill it.
+- **Its commit is waiting for a synchronous standby.** That's left to finish, so bring the standby back.
 
 In another terminal, on a new database:
 
@@ -100,5 +106,6 @@ Timelines and pins only change by a merge. The compiler refuses any other statem
 - src/model.tests compares two channels' timelines, pins, sources and files with a plain model, after each of a drawn series of uploads, reissues, replacements, rankings, delays, removals, pins, merges, restarts and nights.
 - Adding a pin, and an upload that replaces files, are each saved whole or not at all under simulated crashes and database faults. Both are also raced against other editors' changes, and so are reissues and delays. A run tries a sample of the faults and orders, and `stet test --for 5m` tries more.
 - Every change waits for its channel's lock in the database, and a burst of them leaves connections for reading and for other channels.
+- A change that stalls loses its channel after two minutes and saves nothing. slow/frozen.py, which the gate doesn't run, freezes real copies as they read, write and wait for a lock. It hasn't been tried through a pooler or with a standby.
 - An upload saves every part of its form, each under exactly the name that was sent, or it's refused.
 - Other tests cover reading files and times, file names, data from before files had dates and sources had delays, `is_stale`, passwords and sessions, and the nightly job with its retries. test/largest.py runs a channel at its quota of listings through the built program, test/reissued.py does so with hundreds and thousands of issues, test/delayed.py with 100 different delays, and test/busy.py merges four such channels at once while editors change others.

@@ -8,5 +8,8 @@ limits src/main.stet
   // A group's key counts as unchecked SQL.
   only src/timelines may use db.unchecked
 
+  // To end the session of a copy that has frozen. src/database.stet lists what it may name.
+  only src/stalls may use tables.any_views_and_functions
+
   // So no statement can write a table that's declared as only readable.
   nobody may use other opt-outs

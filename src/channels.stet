@@ -9,6 +9,7 @@ import server/owned
 import server/slots
 import server/tables
 import server/verbs { Verbs }
+import ./stalls
 import ./timelines
 
 pub type Name = Text
@@ -58,6 +59,7 @@ fn in_turn<R>(queue: Str, max_at_once: Int, work: fn() -> R fails error.Error) -
 // The database is opened at read committed, so this lock is what keeps a check true until the
 // commit, whatever other copies of the server do.
 fn lock(edit tx: Tx, id: Int) -> Locked {
+  stalls.mark(edit tx)
   channel = error.found(tx.find_for_update<Channel>(Channels.rows(), id))
   Locked { id: channel.id, revision: channel.revision }
 }

@@ -35,14 +35,15 @@ fn with_channels_locked(count: Int, meanwhile: fn()) {
   }
 }
 
-// Locks the first channel for ten minutes, as a frozen copy does whose transaction isn't idle.
-// Returns whether its change was saved.
-fn stall_in_a_change() -> Bool {
+// Changes the first channel and then stalls for ten minutes, as a frozen copy does whose
+// transaction isn't idle. Returns whether the change was saved.
+fn stall_in_a_change(is_by_server: Bool) -> Bool {
   var other_copy = test_db.of_scene()
   other_copy.idle_transaction_timeout = none
   with db.Pool = db.new_pool(), Db = other_copy {
     db.transaction_no_retry(tx => {
-      mark_stale(edit tx, lock(edit tx, 1))
+      channel = if is_by_server { lock(edit tx, 1) } else { Locked { id: 1, revision: 0 } }
+      mark_stale(edit tx, channel)
       wait(10m)
     }) catch _ {
       return false
@@ -59,7 +60,7 @@ test "a change that has stalled keeps its channel for two minutes, and then save
     channel = new_channel(editor, "One")
     wait(begins_after)
     (is_saved, _) = tasks.all(
-      () => stall_in_a_change(),
+      () => stall_in_a_change(is_by_server: true),
       () => {
         began = Clock.now()
         wait(110s)
@@ -74,6 +75,13 @@ test "a change that has stalled keeps its channel for two minutes, and then save
     )
 
     expect not is_saved and editor.get("/channels").int_at("items.0.revision") == 1
+  })
+}
+
+test "a long transaction that isn't the server's, such as an operator's, is left alone" {
+  with_server(() => {
+    _ = new_channel(signed_in("admin"), "One")
+    expect stall_in_a_change(is_by_server: false)
   })
 }
 

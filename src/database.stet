@@ -5,12 +5,16 @@ import server/idempotency_sql
 import server/jobs_sql
 import server/members_sql
 import server/session_sql
+import server/tables
 
 pub type Migrations {}
 
 // At startup the server runs any of these that it hasn't run before. To change a table, add a step
 // at the end, and never edit one that has run.
 pub Migrations is db.Schema {
+  // These are Postgres's own, for src/stalls.stet.
+  plain = tables.views_and_functions(["pg_locks", "pg_stat_activity", "pg_terminate_backend"])
+
   steps = [
     db.app_id("73d6e1140dbe6cc4"),
     db.step(

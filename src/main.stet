@@ -18,6 +18,7 @@ import ./editors
 import ./nightly
 import ./pins
 import ./sources
+import ./stalls
 import ./timelines
 import ./uploads
 
@@ -63,6 +64,7 @@ fn add_routes(edit router: http.Router<Text>) {
   timelines.add_routes(edit router)
   pins.add_routes(edit router)
   nightly.add_work(edit router)
+  stalls.add_work(edit router)
   router.health("/healthz", () => true)
 }
 
@@ -78,11 +80,12 @@ pub fn main() {
 
   // Changes to one channel take turns, by `channels.change`. At serializable, long merges of
   // different channels could also conflict, and have to start again.
-  var opened = db.open_from_settings(db.all_read_committed())
+  var opened =
+    db.open_from_settings(db.all_read_committed(), plain: db.plain_of<database.Migrations>)
 
   // A large merge keeps its core for seconds, and every transaction on that core is idle meanwhile.
   // So one may be idle for as long as the longest request may take.
-  opened.idle_transaction_timeout = 2m
+  opened.idle_transaction_timeout = stalls.max_change_time
   opened.migrate<database.Migrations>()
 
   session.bearer_only()

@@ -7,6 +7,7 @@ import server/http
 import server/jobs
 import server/jobs_sql
 import ./channels
+import ./stalls
 import ./timelines
 
 const hour_in_utc = 2
@@ -39,7 +40,7 @@ fn run_merges() {
   options = jobs.Options {
     give_up: :after(24h),  // By then the next night's job has taken over.
     max_concurrent: 2,     // This leaves half of the turns in `channels.change` to editors.
-    try_timeout: 2m,
+    try_timeout: stalls.max_change_time,
     limits: tasks.Limits { cpu: :total(20s) },
   }
 

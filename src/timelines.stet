@@ -11,10 +11,11 @@ import server/verbs { Verbs }
 import ./channels { Locked }
 import ./minutes { Minute, Time }
 import ./schedule { EntryRow, Kind, PinChange, Schedule, Timeline }
+import ./stalls
 import ./uploads
 
 // For a route that merges, or that reads a whole timeline. They allow for a channel at its quota.
-pub const limits = http.Options { cpu: 20s, memory: 1 << 30, time_limit: 2m }
+pub const limits = http.Options { cpu: 20s, memory: 1 << 30, time_limit: stalls.max_change_time }
 
 // No statement can write these tables. Only `edit_and_remerge` does, through its group.
 type Timelines {}

@@ -16,6 +16,7 @@ import ./minutes { Minute, Span, Time, is_delayed }
 import ./reissues { Issue }
 import ./schedule_file { Listing }
 import ./sources { Source }
+import ./stalls
 
 // This bounds the work of a merge, so listings that ended before the window don't count.
 const max_upcoming_listings = 100_000
@@ -23,7 +24,11 @@ const max_upcoming_listings = 100_000
 // A mistyped year would silence every real reissue.
 const max_hours_ahead = 24
 
-const upload_limits = http.Options { max_body: 20 << 20, cpu: 10s, time_limit: 2m }
+const upload_limits = http.Options {
+  max_body: 20 << 20,
+  cpu: 10s,
+  time_limit: stalls.max_change_time,
+}
 
 // Each file on a page is compared with its source's issues, which have no quota.
 const list_limits = http.Options { cpu: 10s }
