@@ -43,3 +43,40 @@ test "a file from before the migrations is undated and undelayed, and keeps its 
       == "18:00 News (feed), 18:30 No listing, 19:00 Film (feed), 21:00 No listing"
   })
 }
+
+// Files that an earlier build saved, on 2027-03-02. The dated one lists News at 18:00 for a year,
+// and the others are undated. Today, only the last would be accepted.
+const lax_rows: Sql = """
+  insert into channel (name) values ('One');
+  insert into source (channel_id, name, rank) values (1, 'feed', 1);
+  insert into schedule_file (source_id, name, listing_count, issued_minute, from_minute, to_minute)
+  values
+    (1, 'year.csv', 1, 30054600, 30065760, 30592440),
+    (1, 'a"b.csv', 2, null, null, null),
+    (1, 'a\\b.csv', 2, null, null, null),
+    (1, 'empty.csv', 0, null, null, null);
+  insert into listing values
+    (1, 'news', 'News', 30066840, 30592440),
+    (2, 'quiz', 'Quiz', 30066870, 30066930),
+    (2, 'talk', 'Talk', 30065760, 30065790),
+    (3, 'film', 'Film', 30066870, 30066930),
+    (3, 'late', 'Late' || chr(10) || '2026-03-01', 30065759, 30065790)
+  """
+
+test "files that an earlier build saved say whether they're superseded, merge and can be removed" {
+  steps = Migrations.steps[..14]
+  test_db.run(main.main, steps, settings: desk.settings, inserts: [lax_rows], () => {
+    editor = signed_in("admin")
+    (channel, files) = ("/channels/1", "/channels/1/sources/1/files")
+    listed = editor.get(files)
+    expect List.filled_by(4, i => listed.json_at("items.{i}.is_superseded"))
+      == ["false", "true", "false", "false"]
+
+    shown = "Late\n2026-03-01 23:59-00:00 of 23:59-00:30, News 18:00-00:00 of 18:00-18:00 Mon"
+    expect desk.merged(editor, channel) == shown
+    expect editor.delete("{files}/2").status() == 204
+    expect desk.merged(editor, channel) == shown
+    for id in [1, 3, 4] { expect editor.delete("{files}/{id}").status() == 204 }
+    expect desk.merged(editor, channel) == ""
+  })
+}

@@ -244,3 +244,55 @@ test "a listing can stick out of from and to by 12 hours, and not by a minute mo
     expect saved.text_at("items.1.to") == "2027-03-03T12:00:00Z"
   })
 }
+
+// Uploads an undated file, and returns whether the answer says that it's superseded.
+fn is_superseded_at_once(editor: TestClient, files: Str, name: Str, lines: Str) -> Bool {
+  reply = desk.upload(editor, files, [("{name}", "{lines}")])
+  expect reply.status() == 201
+  reply.json_at("items.0.is_superseded") == "true"
+}
+
+test "an undated correction that can never show says that it's superseded" {
+  with_server(() => {
+    editor = signed_in("admin")
+    channel = new_channel(editor, "One")
+    (feed, backup) = (files_of(editor, channel, "feed"), files_of(editor, channel, "backup"))
+    _ = send(editor, feed, "issued={mon}", line("News", "18:00", "19:00"))
+    _ = send(editor, feed, "issued={tue}", line("Film", "19:00", "21:00"))
+    quiz = line("Quiz", "18:30", "19:30")
+    expect is_superseded_at_once(editor, feed, "quiz.csv", quiz)
+    expect merged(editor, channel) == "News 18:00-19:00 Mon, Film 19:00-21:00 Tue"
+
+    expect not is_superseded_at_once(editor, feed, "late.csv", line("Late", "20:30", "21:01"))
+    expect not is_superseded_at_once(editor, feed, "empty.csv", "")
+    expect not is_superseded_at_once(editor, backup, "quiz.csv", quiz)
+  })
+}
+
+test "an undated file is superseded only while dated ones cover it from first to last, at any delay" {
+  delay = each(0, 60)
+  with_server(() => {
+    editor = signed_in("admin")
+    channel = new_channel(editor, "One")
+    files = "{channel}/sources/{desk.new_delayed_source(editor, channel, "feed", delay)}/files"
+    expect not is_superseded_at_once(editor, files, "quiz.csv", line("Quiz", "18:30", "19:30"))
+    _ = send(editor, files, "issued={mon}", line("News", "18:00", "19:00"))
+    expect editor.get(files).json_at("items.0.is_superseded") == "false"
+    film = send(editor, files, "issued={tue}", line("Film", "19:00", "21:00"))
+    expect editor.get(files).json_at("items.0.is_superseded") == "true"
+
+    expect editor.delete("{files}/{film}").status() == 204
+    expect editor.get(files).json_at("items.0.is_superseded") == "false"
+    expect merged(editor, channel)
+      == if delay == 0 {
+        "News 18:00-19:00 Mon, Quiz 19:00-19:30 of 18:30-19:30"
+      } else {
+        "News 19:00-20:00 Mon, Quiz 20:00-20:30 of 19:30-20:30"
+      }
+
+    // A gap between its listings has to be covered too.
+    _ = send(editor, files, "issued={wed}", line("Talk", "20:00", "21:00"))
+    apart = line("Play", "20:00", "20:30") + line("Game", "18:00", "18:30")
+    expect not is_superseded_at_once(editor, files, "apart.csv", apart)
+  })
+}
