@@ -120,8 +120,9 @@ fn Source.supersedes(self, file: File, minute: Int) -> Bool {
 }
 
 fn Source.is_superseded(self, file: File) -> Bool {
-  own = file.issue else return false
-  marks.all(mark => mark < own.from or mark >= own.to or @supersedes(file, mark))
+  from = file.issue?.from else file.programs.map(one => one.start).min() else return false
+  to = file.issue?.to else file.programs.map(one => one.end).max() else return false
+  marks.all(mark => mark < from or mark >= to or @supersedes(file, mark))
 }
 
 // Returns what the minute shows, as an entry with no start or end.
@@ -338,6 +339,19 @@ fn Channel.expect_same(self, editor: TestClient) {
   }
 }
 
+// This goes by what the server says of each file, and not by the model's rule.
+fn Channel.expect_superseded_files_are_spare(self, editor: TestClient) {
+  for source in @sources {
+    files = "{@path}/sources/{source.id}/files"
+    for file in json.decode<Items<FileView>>(editor.get(files).body).items {
+      if file.is_superseded { expect editor.delete("{files}/{file.id}").status() == 204 }
+    }
+  }
+
+  expect editor.post("{@path}/merge", "").status() == 200
+  expect json.decode<Timeline>(editor.get("{@path}/timeline").body) == @timeline
+}
+
 // A channel begins with pins and with sources that disagree, so that even a short run has
 // something to spoil. Its sources may be delayed, and the first two may have reissues. Both
 // channels use the same names.
@@ -407,5 +421,34 @@ test "the routes agree with a plain model, whatever is uploaded, ranked, delayed
 
       for channel in channels { channel.expect_same(editor) }
     }
+
+    for channel in channels { channel.expect_superseded_files_are_spare(editor) }
+  })
+}
+
+type Datings = List<Dating> where 1 <= it.size <= 3
+
+test "any file is superseded just when the model says, and removing it then changes no timeline" (
+  undated: [Sketch; 4],
+  issues: Datings,
+  delay: Pick,
+) {
+  set_time_limit(5m)
+  with_server(() => {
+    editor = signed_in("admin")
+    var channel = Channel { path: new_channel(editor, "One") }
+    channel.add_source(editor, "feed", delays[delay])
+
+    // One undated file comes before the issues, and one after.
+    channel.upload(editor, Upload { source: 0, name: :a, lines: undated[..1], replaces: false })
+    for at, dating in issues {
+      lines: List<Sketch> = if dating.period is none { [undated[at + 1]] } else { [] }
+      channel.upload(editor, Upload { source: 0, name: :a, lines, replaces: true, dating })
+    }
+
+    channel.upload(editor, Upload { source: 0, name: :b, lines: undated[1..3], replaces: false })
+    channel.act(editor, :merge, 0)
+    channel.expect_same(editor)
+    channel.expect_superseded_files_are_spare(editor)
   })
 }
