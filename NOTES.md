@@ -17,6 +17,7 @@
 11. A source's delay moves no pin, and no other source's listing.
 12. Setting a delay back to 0 and merging gives the timeline that the channel would have had without it.
 13. A new upload with `from` and `to` supersedes nothing more than 12 hours outside them.
+14. Removing a file that's `is_superseded` changes no timeline.
 
 In rules 2 to 4, a listing doesn't cover a minute at which it's superseded. In all of them, a listing's times and an issue's period are as their source's delay leaves them.
 
@@ -38,7 +39,7 @@ In rules 2 to 4, a listing doesn't cover a minute at which it's superseded. In a
 - An upload gets 400 for `from` or `to` without the other or without `issued`, `to` not after `from`, a listing with no minute between them or with one more than 12 hours outside them, a dated file with no listings and no `from` and `to`, `issued` more than 24 hours ahead, or an unknown query name. An empty `issued`, `from` or `to` gets 400 too, since it would otherwise be taken as left out.
 - A listing is superseded at each minute in the period of a later-issued file of its source. Undated files are earlier than all dated ones and supersede nothing, and files issued at the same time don't supersede each other.
 - A name is taken only by the source's file with the same issue time, or by its undated file when the upload is undated. `?replace=true` replaces that file alone.
-- A file `is_superseded` when it's dated and later issues together cover its whole period, including any part outside the window.
+- `is_superseded` goes by all of a file's minutes, including any outside the window, and by the times that were sent.
 - Superseded files are kept, and their listings count toward the quota. Removing a reissue brings back what it superseded, at the next merge.
 - Issues have no quota, and a merge at the quota of listings stays about as fast however many there are. It only has to read those in its window, which takes about a second for each million.
 - A file is kept until an editor removes or replaces it, or removes its source, however old it is. There's no limit on past listings, files or channels. Removing a source takes about a second for each million listings.

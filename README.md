@@ -8,7 +8,7 @@ Postgres 14 or later has to be installed. This builds the server, and runs it at
     export ADMIN_NAME=admin ADMIN_PASSWORD='choose a long password'
     stet run
 
-Those two settings make the first account. In production, also set `DATABASE_URL`, and `HOST`, `PORT` and `HOSTS` as needed, and put TLS in front. Merging a channel at its quota, with the longest titles, takes about 5 seconds and 1 GB, and a copy may run four merges at once. Each million dated files in its window add about a second. When upgrading from a build without `issued` or `delay_minutes`, stop its copies first: they would ignore reissues or delays, and can't start on the new tables.
+Those two settings make the first account. In production, also set `DATABASE_URL`, and `HOST`, `PORT` and `HOSTS` as needed, and put TLS in front. Merging a channel at its quota, with the longest titles, takes about 5 seconds and 1 GB, and a copy may run four merges at once. Each million dated files in its window add about a second. When an upgrade changes the tables, stop the older build's copies first: they can't start on the new tables, and any that are still running may fail uploads, or ignore reissues and delays.
 
 Several copies can share a database. One that freezes holds up the channels that it was changing for two minutes and a few seconds at most. Any other copy then ends its database sessions with `pg_terminate_backend`, and those changes save nothing. These set-ups aren't covered:
 - **No other copy is running.** Start one, or kill the frozen one.
@@ -60,7 +60,7 @@ Channels and files are listed in pages: pass a page's `next` as `?after=`.
 
 **A schedule file** is UTF-8 CSV with the columns `id`, `title`, `start` and `end`, in any order. Other columns are ignored, but no two may have the same name. A cell that has both a line break and a date written as YYYY-MM-DD gets 400, in any column or the header, since that's how listings look when two stray quotes have swallowed them. Times, there and in requests, are RFC 3339 on a whole minute, with any offset, and an end isn't part of its program.
 
-**A reissue** is uploaded with `?issued=`, the time when the source issued it, and perhaps with both `from` and `to`. Write an offset's `+` as `%2B`. Each file of the form is then the source's whole schedule for its period, and supersedes the source's earlier and undated files there, even where it lists nothing. The period runs from the file's first start to its last end, and takes in `from` to `to`, so a file with only a header can cancel one. Always send `from` and `to`: with them, a listing that starts more than 12 hours before `from` or ends more than 12 hours after `to` gets 400. Without them, one mistyped end can supersede weeks of programs. A dated file shows `issued`, and its period as `from` and `to`. Every file shows `is_superseded`, which is true if later issues cover its whole period, so that it's safe to remove.
+**A reissue** is uploaded with `?issued=`, the time when the source issued it, and perhaps with both `from` and `to`. Write an offset's `+` as `%2B`. Each file of the form is then the source's whole schedule for its period, and supersedes the source's earlier and undated files there, even where it lists nothing. The period runs from the file's first start to its last end, and takes in `from` to `to`, so a file with only a header can cancel one. Always send `from` and `to`: with them, a listing that starts more than 12 hours before `from` or ends more than 12 hours after `to` gets 400. Without them, one mistyped end can supersede weeks of programs. A dated file shows `issued`, and its period as `from` and `to`. Every file shows `is_superseded`, which means that it can't show and is safe to remove. It's true of a dated file if later issues together cover its whole period. It's true of an undated one if it has listings, and the source's dated files together cover every minute from its first start to its last end.
 
 **A delay** is a whole number of minutes from 0 to 1,440. For a +1 channel, set it to 60 and upload the parent's files as they are. A merge takes the source's listings, and its reissues' periods, as that much later. Entries show the delayed times, with the last minute of 9999 for a `program_end` beyond it. Pins, `issued` and the list of files keep the times that were sent.
 
@@ -85,7 +85,7 @@ Channels and files are listed in pages: pass a page's `next` as `?after=`.
 
 It's only tested that setting a delay changes no stored listing or other source, so that going back to 0 restores the timeline. So are refusing a faulty delay, the quota of listings, and showing an end past the year 9999.
 
-**Proved of dated files** (src/reissues.stet): a file's period is the shortest that takes in its listings and its `from` and `to`. It counts as superseded exactly when later issues cover every minute of that period, and removing it then brings back no older listing. The proofs cover just those calculations. It's only tested that they're given the right listings and issues, that their answers are saved and shown, and that a wrongly dated upload is refused.
+**Proved of reissues** (src/reissues.stet): a dated file's period is the shortest that takes in its listings and its `from` and `to`. It counts as superseded exactly when later issues cover every minute of that period, and removing it then brings back no older listing. An undated file does exactly when dated ones cover every minute from its first start to its last end. The proofs cover just those calculations. It's only tested that they're given the right listings and issues, that their answers are saved and shown, that removing a superseded file leaves the timeline as it was, and that a wrongly dated upload is refused.
 
 **Proved of uploads** (src/uploads.stet): if an upload has `from` and `to`, none of its files is given a period that reaches more than 12 hours outside them. It's only tested that this is the period that's saved, and that a listing within the limit is accepted.
 
@@ -108,4 +108,4 @@ Timelines and pins only change by a merge. The compiler refuses any other statem
 - Every change waits for its channel's lock in the database, and a burst of them leaves connections for reading and for other channels.
 - A change that stalls loses its channel after two minutes and saves nothing. slow/frozen.py, which the gate doesn't run, freezes real copies as they read, write and wait for a lock. It hasn't been tried through a pooler or with a standby.
 - An upload saves every part of its form, each under exactly the name that was sent, or it's refused.
-- Other tests cover reading files and times, file names, data from before files had dates and sources had delays, `is_stale`, passwords and sessions, and the nightly job with its retries. test/largest.py runs a channel at its quota of listings through the built program, test/reissued.py does so with hundreds and thousands of issues, test/delayed.py with 100 different delays, and test/busy.py merges four such channels at once while editors change others.
+- Other tests cover reading files and times, file names, data that older builds saved, `is_stale`, passwords and sessions, and the nightly job with its retries. test/largest.py runs a channel at its quota of listings through the built program, test/reissued.py does so with hundreds and thousands of issues, test/delayed.py with 100 different delays, and test/busy.py merges four such channels at once while editors change others.

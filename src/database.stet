@@ -118,5 +118,20 @@ pub Migrations is db.Schema {
           add column delay_minutes bigint not null default 0 check (delay_minutes between 0 and 1440)
         """,
     ).block_rollback(),
+    // These save reading all of a file's listings each time that it's listed. An older build would
+    // leave them out, so it must not start, and the check stops one that's still running.
+    db.step(
+      "span_schedule_file",
+      """
+        alter table schedule_file add column first_start_minute bigint, add column last_end_minute bigint;
+        update schedule_file set first_start_minute = first_start, last_end_minute = last_end
+          from (
+            select file_id, min(start_minute) as first_start, max(end_minute) as last_end
+            from listing group by file_id) listed
+          where file_id = id;
+        alter table schedule_file
+          add check (listing_count = 0 or num_nulls(first_start_minute, last_end_minute) = 0) not valid
+        """,
+    ).block_rollback(),
   ]
 }

@@ -211,7 +211,8 @@ const nearly_full_rows: Sql = """
   insert into timeline values (1, 30064320, 30104640, 0, now());
   insert into timeline_entry values (1, 30064320, 30104640, 'no_listing', 'No listing');
   insert into source (channel_id, name, rank) values (1, 'feed', 1), (1, 'local', 2);
-  insert into schedule_file (source_id, name, listing_count) values (1, 'many.csv', 99999);
+  insert into schedule_file (source_id, name, listing_count, first_start_minute, last_end_minute)
+  values (1, 'many.csv', 99999, 30066840, 30067020);
   insert into listing select 1, 'film', 'Film', 30066840, 30067020 from generate_series(1, 99999)
   """
 

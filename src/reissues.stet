@@ -70,25 +70,29 @@ pub fn period_of(declared: Span?, listed: [Span]) -> Span? {
   period
 }
 
-// For each of a source's files, returns whether it's dated and later issues together cover its
-// whole period.
-pub fn are_superseded(files: [Issue?], issues: [Issue]) -> List<Bool> {
+// The minutes that a file speaks for. That's its period if it's dated, and otherwise runs from its
+// first start to its last end. An undated file with no listings has none.
+pub data Extent { issued: Minute?, span: Span }
+
+// For each of a source's files, returns whether later issues together cover its whole extent.
+pub fn are_superseded(files: [Extent?], issues: [Issue]) -> List<Bool> {
   claim result.size == files.size
   claim every at, file in files {
-    result[at] == (file is some(issue) and is_all_superseded(issue, issues))
+    result[at] == (file is some(extent) and is_all_superseded(extent, issues))
   }
 
   by_start = issues.sorted_by(issue => issue.period.start)
-  files.map(file => file is some(issue) and is_superseded(issue, by_start))
+  files.map(file => file is some(extent) and is_superseded(extent, by_start))
 }
 
-spec fn is_all_superseded(issue: Issue, issues: [Issue]) -> Bool {
-  every minute in issue.period.start..issue.period.end { supersedes(issues, issue.issued, minute) }
+spec fn is_all_superseded(file: Extent, issues: [Issue]) -> Bool {
+  every minute in file.span.start..file.span.end { supersedes(issues, file.issued, minute) }
 }
 
 // Removing a wholly superseded file brings nothing back.
 pub proof fn is_safe_to_remove(issues: [Issue], at: Int) {
-  require 0 <= at < issues.size, is_all_superseded(issues[at], issues)
+  require 0 <= at < issues.size,
+    is_all_superseded(Extent { issued: issues[at].issued, span: issues[at].period }, issues)
   claim every issued: Minute? {
     every minute: Int {
       supersedes(issues[..at] + issues[at + 1..], issued, minute)
@@ -98,29 +102,29 @@ pub proof fn is_safe_to_remove(issues: [Issue], at: Int) {
 }
 
 // A period can be thousands of years long, so this goes by issues and not by minutes.
-fn is_superseded(issue: Issue, by_start: [Issue]) -> Bool {
+fn is_superseded(file: Extent, by_start: [Issue]) -> Bool {
   proved require every later in 0..by_start.size {
     every earlier in 0..later {
       by_start[earlier].period.start <= by_start[later].period.start
     }
   }
 
-  claim result == is_all_superseded(issue, by_start)
+  claim result == is_all_superseded(file, by_start)
 
-  var reach = issue.period.start
+  var reach = file.span.start
   for at, other in by_start {
     // All that's before `reach` is superseded, but not by any issue so far at `reach` itself.
-    invariant every minute in issue.period.start..reach {
-      supersedes(by_start, issue.issued, minute)
-    }
+    invariant every minute in file.span.start..reach { supersedes(by_start, file.issued, minute) }
 
     invariant every seen in by_start[..at] {
-      seen.issued <= issue.issued or seen.period.end <= reach
+      not is_later(seen.issued, file.issued) or seen.period.end <= reach
     }
 
-    if other.period.start > reach or reach >= issue.period.end { break }
-    if other.issued > issue.issued { reach = max(reach, other.period.end) }
+    if other.period.start > reach or reach >= file.span.end { break }
+    if latest_first(other.issued) < latest_first(file.issued) {
+      reach = max(reach, other.period.end)
+    }
   }
 
-  reach >= issue.period.end
+  reach >= file.span.end
 }

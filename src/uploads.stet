@@ -13,7 +13,7 @@ import server/verbs { Verbs }
 import ./channels { Locked, Name }
 import ./merge { Issues, Program }
 import ./minutes { Minute, Span, Time, is_delayed }
-import ./reissues { Issue }
+import ./reissues { Extent, Issue }
 import ./schedule_file { Listing }
 import ./sources { Source }
 import ./stalls
@@ -33,7 +33,8 @@ const upload_limits = http.Options {
 // Each file on a page is compared with its source's issues, which have no quota.
 const list_limits = http.Options { cpu: 10s }
 
-// A dated file has all three minutes, and an undated one has none.
+// Only a dated file has an issue time and a period, and only one with listings has a first start
+// and a last end.
 data File is Row {
   id: Int,
   name: Text,
@@ -42,6 +43,8 @@ data File is Row {
   issued_minute: Minute? = none,
   from_minute: Minute? = none,
   to_minute: Minute? = none,
+  first_start_minute: Minute? = none,
+  last_end_minute: Minute? = none,
 }
 
 type Files {}
@@ -221,18 +224,17 @@ data FileView is Json {
 }
 
 fn views_of(edit tx: Tx, source: Source, files: [File]) -> List<FileView> {
-  dated = files.map(file => file.issue())
-  periods = reissues.period_of(none, dated.filter_map(issue => issue?.period))
-  rivals = if periods is some(span) { issues_of(edit tx, source, span) } else { List<Issue>() }
-  flags = reissues.are_superseded(dated, rivals)
+  extents = files.map(file => file.extent())
+  whole = reissues.period_of(none, extents.filter_map(extent => extent?.span))
+  rivals = if whole is some(span) { issues_of(edit tx, source, span) } else { List<Issue>() }
+  flags = reissues.are_superseded(extents, rivals)
   List.filled_by(files.size, at => files[at].view(flags[at]))
 }
 
-fn File.issue(self) -> Issue? {
-  Issue {
-    issued: try @issued_minute,
-    period: Span { start: try @from_minute, end: try @to_minute },
-  }
+fn File.extent(self) -> Extent? {
+  start = @from_minute else try @first_start_minute
+  end = @to_minute else try @last_end_minute
+  Extent { issued: @issued_minute, span: Span { start, end } }
 }
 
 fn File.view(self, is_superseded: Bool) -> FileView {
@@ -390,10 +392,13 @@ fn in_file(take fault: error.Error, name: Str) -> error.Error {
 }
 
 fn add_file(edit tx: Tx, source_id: Int, file: ParsedFile) -> File {
+  listed = reissues.period_of(none, file.listings.map(listing => listing.span))
   added = tx.execute_one<File>("""
-    insert into {Files.rows()} (source_id, name, listing_count, issued_minute, from_minute, to_minute)
+    insert into {Files.rows()} (
+      source_id, name, listing_count, first_start_minute, last_end_minute,
+      issued_minute, from_minute, to_minute)
     values (
-      {source_id}, {file.name}, {file.listings.size},
+      {source_id}, {file.name}, {file.listings.size}, {listed?.start}, {listed?.end},
       {file.issue?.issued}, {file.issue?.period.start}, {file.issue?.period.end})
     on conflict do nothing returning *
     """)
