@@ -280,6 +280,31 @@ test "a file doesn't replace one of another name, when neither name is UTF-8" {
   })
 }
 
+test "a name with a double quote or a backslash gets 400, however the form writes it" {
+  with_server(() => {
+    editor = signed_in("admin")
+    files = new_files(editor)
+    plain: List<Text> = ["a%20b.csv", "a b.csv", "100%.csv", "x/a.csv"]
+    for name in plain {
+      expect desk.upload_parts(editor, files, [(named_part(name), "")]).status() == 201
+    }
+
+    before = editor.get(files)
+    expect List.filled_by(before.int_at("items.size"), i => before.text_at("items.{i}.name"))
+      == plain
+
+    dispositions = [`a%22b.csv`, `a\"b.csv`, `a\\b.csv`, `a\b.csv`].map(name => named_part(name))
+      + [`a%22b.csv`, `a%5Cb.csv`].map(name => concat(["; filename*=UTF-8''{name}"]))
+    for path in ["{files}", "{files}?replace=true"] {
+      for disposition in dispositions {
+        expect desk.upload_parts(editor, path, [(disposition, "")]).status() == 400
+      }
+    }
+
+    expect editor.get(files).body == before.body
+  })
+}
+
 // The first five are plain text, and the rest are control characters or aren't UTF-8.
 const name_pieces: List<List<u8>> = [
   concat(["a"]),
