@@ -305,6 +305,26 @@ test "a name with a double quote or a backslash gets 400, however the form write
   })
 }
 
+test "however a character is escaped, replacing a file deletes none that was sent under another name" {
+  with_server(() => {
+    editor = signed_in("admin")
+    path = "{new_files(editor)}?replace=true"
+    var accepted = List<List<Text?>>()
+    for code in 0x20..0x7f {
+      plain = "{Char(u8(code))}"
+      for spelling in ["{plain}", "\\{plain}", "%{code.hex(2)}"] {
+        name = "a{spelling}b.csv"
+        status = desk.upload_parts(editor, path, [(named_part(name), "")]).status()
+        if status == 201 { accepted.push([some(name)]) } else { expect status == 400 }
+      }
+    }
+
+    saved = test_db.rows("select name from schedule_file order by id")
+    expect accepted.filter(name => not saved.has(name)) == []
+    expect saved.size == 2 * 95 - 3  // All that have no backslash, quote or %22 are accepted.
+  })
+}
+
 // The first five are plain text, and the rest are control characters or aren't UTF-8.
 const name_pieces: List<List<u8>> = [
   concat(["a"]),
