@@ -18,6 +18,7 @@
 12. Setting a delay back to 0 and merging gives the timeline that the channel would have had without it.
 13. A new upload with `from` and `to` supersedes nothing more than 12 hours outside them.
 14. Removing a file that's `is_superseded` changes no timeline.
+15. Replacing a file never deletes one that was sent under another name.
 
 In rules 2 to 4, a listing doesn't cover a minute at which it's superseded. In all of them, a listing's times and an issue's period are as their source's delay leaves them.
 

@@ -66,7 +66,7 @@ Channels and files are listed in pages: pass a page's `next` as `?after=`.
 
 **A timeline's entry** has `start`, `end`, `title` and `kind`, which is `feed`, `pin` or `no_listing`. A feed's entry names the `source` that won it, and its file's `issued` if that's dated. The pieces of one program share its `program_id`, `program_start` and `program_end`. A change to sources, ranks, delays or files shows at the next merge, and until then the timeline says `is_stale`.
 
-**Limits.** An upload can be 20 MiB, a title 200 characters, and a name or a program's id 100. A channel can have 100 sources, 5,000 pins, and 100,000 listings that end after its window starts, superseded or not. That goes by their delayed ends, so a longer delay can get 409 `quota`.
+**Limits.** An upload can be 20 MiB, a title 200 characters, and a name or a program's id 100. An upload can have 1,000 files, and a file 1,000 columns. A file's name can't have a double quote or a backslash, or `%22`, which is how a form writes a quote. A channel can have 100 sources, 5,000 pins, and 100,000 listings that end after its window starts, superseded or not. That goes by their delayed ends, so a longer delay can get 409 `quota`. A file that was saved before one of these rules for uploads still merges, and can be removed.
 
 ## What's proved, checked and tested
 **Proved of the entries that a merge hands to the database** (src/merge.stet and src/schedule_rows.stet), for any window, listings, issues and pins. An issue is a dated file, and the times of listings and periods are the delayed ones. A listing covers its minutes, except those in the period of a later issue of its own source.
@@ -107,5 +107,5 @@ Timelines and pins only change by a merge. The compiler refuses any other statem
 - Adding a pin, and an upload that replaces files, are each saved whole or not at all under simulated crashes and database faults. Both are also raced against other editors' changes, and so are reissues and delays. A run tries a sample of the faults and orders, and `stet test --for 5m` tries more.
 - Every change waits for its channel's lock in the database, and a burst of them leaves connections for reading and for other channels.
 - A change that stalls loses its channel after two minutes and saves nothing. slow/frozen.py, which the gate doesn't run, freezes real copies as they read, write and wait for a lock. It hasn't been tried through a pooler or with a standby.
-- An upload saves every part of its form, each under exactly the name that was sent, or it's refused.
+- An upload saves every part of its form, each under exactly the name that was sent, or it's refused. So replacing a file deletes none that was sent under another name.
 - Other tests cover reading files and times, file names, data that older builds saved, `is_stale`, passwords and sessions, and the nightly job with its retries. test/largest.py runs a channel at its quota of listings through the built program, test/reissued.py does so with hundreds and thousands of issues, test/delayed.py with 100 different delays, and test/busy.py merges four such channels at once while editors change others.

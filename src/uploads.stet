@@ -372,6 +372,13 @@ fn parse_files(form: multipart.Form, dating: Dating?) -> List<ParsedFile> {
       fail error.bad_request("file {at + 1}: its name must be UTF-8, with no control characters")
     }
 
+    // A form has several ways to write these, so different names could be read as the same one.
+    if name.has('"') or name.has('\\') {
+      fail error.bad_request(
+        "file {at + 1}: its name can't have a double quote, %22 or a backslash"
+      )
+    }
+
     if parsed.any(other => other.name == name) {
       fail error.bad_request("file {at + 1}: an earlier one has the same name")
     }
