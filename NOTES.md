@@ -1,7 +1,7 @@
 # Notes
 
 ## Open questions about the spec
-None.
+- Should a header's cell be refused for a line break alone? In a file of just one listing, a stray quote in the header and another before that listing's times make a cell with no date. The ticket says to read such cells as before, so the file gets 201 with `listing_count` 0. With more listings it's refused.
 
 ## Rules that must always hold
 1. Every minute of a channel's window is in exactly one entry of its timeline: no gaps, and no double-booked minutes.
