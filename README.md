@@ -85,7 +85,7 @@ Channels and files are listed in pages: pass a page's `next` as `?after=`.
 
 It's only tested that setting a delay changes no stored listing or other source, so that going back to 0 restores the timeline. So are refusing a faulty delay, the quota of listings, and showing an end past the year 9999.
 
-**Proved of reissues** (src/reissues.stet): a dated file's period is the shortest that takes in its listings and its `from` and `to`. It counts as superseded exactly when later issues cover every minute of that period, and removing it then brings back no older listing. An undated file does exactly when dated ones cover every minute from its first start to its last end. The proofs cover just those calculations. It's only tested that they're given the right listings and issues, that their answers are saved and shown, that removing a superseded file leaves the timeline as it was, and that a wrongly dated upload is refused.
+**Proved of reissues** (src/reissues.stet): a dated file's period is the shortest that takes in its listings and its `from` and `to`. It counts as superseded exactly when later issues cover every minute of that period, and removing it then brings back no older listing. An undated file does exactly when dated ones cover every minute from its first start to its last end. The proofs cover just those calculations. It's only tested that they're given the right listings, issues, first starts and last ends, that their answers are saved and shown, that removing a superseded file leaves the timeline as it was, and that a wrongly dated upload is refused.
 
 **Proved of uploads** (src/uploads.stet): if an upload has `from` and `to`, none of its files is given a period that reaches more than 12 hours outside them. It's only tested that this is the period that's saved, and that a listing within the limit is accepted.
 
