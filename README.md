@@ -58,7 +58,7 @@ All but `/login` and `/healthz` need the token. A failure is `{"error": code, "m
 
 Channels and files are listed in pages: pass a page's `next` as `?after=`.
 
-**A schedule file** is UTF-8 CSV with the columns `id`, `title`, `start` and `end`, in any order. Other columns are ignored, but no two may have the same name. A cell that has both a line break and a date written as YYYY-MM-DD gets 400, in any column or the header, since that's how listings look when two stray quotes have swallowed them. Times, there and in requests, are RFC 3339 on a whole minute, with any offset, and an end isn't part of its program.
+**A schedule file** is UTF-8 CSV with the columns `id`, `title`, `start` and `end`, in any order. Other columns are ignored, but no two may have the same name. A cell that has both a line break and a date written as YYYY-MM-DD gets 400, in any column or the header, since that's how listings look when two stray quotes have swallowed them. A header's cell isn't refused for a line break alone, so in a file of just one listing, a stray quote in the header and another before that listing's times get 201 with `listing_count` 0. Times, there and in requests, are RFC 3339 on a whole minute, with any offset, and an end isn't part of its program.
 
 **A reissue** is uploaded with `?issued=`, the time when the source issued it, and perhaps with both `from` and `to`. Write an offset's `+` as `%2B`. Each file of the form is then the source's whole schedule for its period, and supersedes the source's earlier and undated files there, even where it lists nothing. The period runs from the file's first start to its last end, and takes in `from` to `to`, so a file with only a header can cancel one. Always send `from` and `to`: with them, a listing that starts more than 12 hours before `from` or ends more than 12 hours after `to` gets 400. Without them, one mistyped end can supersede weeks of programs. A dated file shows `issued`, and its period as `from` and `to`. Every file shows `is_superseded`, which means that it can't show and is safe to remove. It's true of a dated file if later issues together cover its whole period. It's true of an undated one if it has listings, and the source's dated files together cover every minute from its first start to its last end.
 
