@@ -212,3 +212,28 @@ test "each kind of change waits for its own channel's lock, and holds up no othe
     expect replies.all(reply => reply.1 > unlocked_at - 1s)
   })
 }
+
+// Expects a request's status, and returns the first channel's revision after it.
+fn revision_after(editor: TestClient, reply: Reply, status: Int) -> Int {
+  expect reply.status() == status
+  editor.get("/channels").int_at("items.0.revision")
+}
+
+test "a channel's revision counts the saved changes to what a merge reads" {
+  with_server(() => {
+    editor = signed_in("admin")
+    (channel, feed) = ("/channels/1", "/channels/1/sources/1")
+    two_files: List<(Text, Text)> = [("a.csv", ""), ("b.csv", "")]
+    expect revision_after(editor, editor.post("/channels", desk.named("One")), 201) == 0
+    expect revision_after(editor, editor.post("{channel}/sources", desk.named("feed")), 201) == 1
+    expect revision_after(editor, desk.upload(editor, "{feed}/files", two_files), 201) == 2
+    expect revision_after(editor, desk.rank(editor, channel, [1]), 200) == 3
+    expect revision_after(editor, desk.set_delay(editor, channel, 1, 0), 200) == 4
+    expect revision_after(editor, editor.post("{channel}/merge", ""), 200) == 4
+    expect revision_after(editor, desk.pin(editor, channel, "Flash", "19:00", "19:10"), 201) == 4
+    expect revision_after(editor, editor.post("{channel}/sources", desk.named("feed")), 409) == 4
+    expect revision_after(editor, editor.delete("{feed}/files/1"), 204) == 5
+    expect revision_after(editor, editor.delete("{feed}/files/1"), 404) == 5
+    expect revision_after(editor, editor.delete(feed), 204) == 6
+  })
+}

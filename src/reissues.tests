@@ -296,3 +296,20 @@ test "an undated file is superseded only while dated ones cover it from first to
     expect not is_superseded_at_once(editor, files, "apart.csv", apart)
   })
 }
+
+test "a dated file is superseded by its period, and an undated one by its listings" {
+  with_server(() => {
+    editor = signed_in("admin")
+    channel = new_channel(editor, "One")
+    files = files_of(editor, channel, "feed")
+    news = line("News", "18:00", "19:00")
+    _ = send(editor, files, "issued={mon}{period("17:00", "20:00")}", news)
+    _ = send(editor, files, "", news)
+    _ = send(editor, files, "issued={tue}{period("18:00", "19:00")}", "")
+
+    listed = editor.get(files)
+    expect List.filled_by(3, i => listed.json_at("items.{i}.is_superseded"))
+      == ["false", "true", "false"]
+    expect editor.post("{channel}/merge", "").body == `{"entry_count":1,"no_listing_minutes":40320}`
+  })
+}

@@ -130,3 +130,31 @@ test "each change to the sources leaves the timeline stale until the next merge"
     }
   })
 }
+
+test "a timeline can be asked for with only from, or only to" {
+  with_server(() => {
+    editor = signed_in("admin")
+    channel = new_channel(editor, "One")
+    lines = line("News", "18:00", "19:00") + line("Film", "19:00", "21:00")
+    add_file(editor, channel, new_source(editor, channel, "feed"), "a.csv", lines)
+    expect editor.post("{channel}/merge", "").status() == 200
+    (start, seven, end) = ("2027-03-01T00:00:00Z", "2027-03-02T19:00:00Z", "2027-03-29T00:00:00Z")
+
+    later = editor.get("{channel}/timeline?from={seven}")
+    expect later.int_at("entries.size") == 2 and later.text_at("entries.0.title") == "Film"
+    expect later.text_at("entries.1.kind") == "no_listing" and later.text_at("entries.1.end") == end
+
+    earlier = editor.get("{channel}/timeline?to={seven}")
+    expect earlier.int_at("entries.size") == 2 and earlier.text_at("entries.1.title") == "News"
+    expect earlier.text_at("entries.0.kind") == "no_listing"
+    expect earlier.text_at("entries.0.start") == start
+
+    for query in ["from={end}", "to={start}"] {
+      outside = editor.get("{channel}/timeline?{query}")
+      expect outside.status() == 200 and outside.int_at("entries.size") == 0
+    }
+
+    refused = editor.get("{channel}/timeline?from={seven}&to={seven}")
+    expect refused.status() == 400 and refused.text_at("message") == "to: must be after from"
+  })
+}

@@ -443,3 +443,109 @@ test "when editors replace the same files at once, no merge mixes their uploads"
     expect is_stale == (evening(editor, channel) != raced)
   })
 }
+
+test "a form can have 1,000 files, and no more" {
+  set_time_limit(2m)
+  with_server(() => {
+    editor = signed_in("admin")
+    files = new_files(editor)
+    empty_files: List<(Text, Text)> = List.filled_by(1_001, i => ("{i}.csv", ""))
+    refused = desk.upload(editor, files, empty_files)
+    expect refused.status() == 413 and refused.text_at("error") == "too_large"
+    expect editor.get(files).int_at("items.size") == 0
+    expect desk.upload(editor, files, empty_files[..1_000]).status() == 201
+  })
+}
+
+// A schedule of one listing, whose columns after the fourth are ignored.
+fn file_with_columns(count: Int) -> Text {
+  ignored = List.filled_by(count - 4, i => "note {i},").join("")
+  "{ignored}id,title,start,end\n{ignored}{line("News", "18:00", "19:00")}"
+}
+
+test "a file can have 1,000 columns, and no more" {
+  with_server(() => {
+    editor = signed_in("admin")
+    files = new_files(editor)
+    refused = desk.upload_whole(editor, files, [("a.csv", file_with_columns(1_001))])
+    expect refused.status() == 400
+    expect refused.text_at("message") == "a.csv: a row has too many cells, on line 1"
+    expect desk.upload_whole(editor, files, [("a.csv", file_with_columns(1_000))]).status() == 201
+  })
+}
+
+test "an upload with several faults is refused for the first" {
+  with_server(() => {
+    editor = signed_in("admin")
+    (channel, files) = ("/channels/1", new_files(editor))
+    missing = "{channel}/sources/99/files"
+    expect editor.post("{channel}/merge", "").status() == 200
+    (good, backward) = (line("News", "18:00", "19:00"), line("Film", "21:00", "19:00"))
+    faulty = ("a.csv", backward)
+    its_fault = "a.csv: end: must be after start, on line 2"
+    refusals: List<(Text, List<(Text, Text)>, Text)> = [
+      ("{files}?isued=x", [faulty], "the query can only have replace, issued, from and to"),
+      ("{files}?{period("18:00", "22:00")}", [faulty], "from and to need issued"),
+      (files, [faulty, ("b%22.csv", good)], its_fault),
+      (
+        files,
+        [("b%22.csv", backward), faulty],
+        "file 1: its name can't have a double quote, %22 or a backslash",
+      ),
+      (missing, [faulty], its_fault),
+    ]
+
+    for (path, sent, message) in refusals {
+      refused = desk.upload_parts(editor, path, sent.map(file => (named_part(file.0), file.1)))
+      expect (refused.status(), refused.text_at("message")) == (400, message)
+    }
+
+    expect desk.upload(editor, missing, [("a.csv", good)]).status() == 404
+    expect editor.get(files).int_at("items.size") == 0
+    expect editor.get("{channel}/timeline").json_at("is_stale") == "false"
+  })
+}
+
+test "names that differ only by case, a space or a control character are different files" {
+  with_server(() => {
+    editor = signed_in("admin")
+    files = new_files(editor)
+    names: List<Text> = ["a.csv", "A.csv", " a.csv", "a\tb.csv", "a\u{85}b.csv"]
+    for name in names {
+      sent = (named_part(name), line("News", "18:00", "19:00"))
+      expect desk.upload_parts(editor, "{files}?replace=true", [sent]).status() == 201
+    }
+
+    listed = editor.get(files)
+    expect List.filled_by(listed.int_at("items.size"), i => listed.text_at("items.{i}.name"))
+      == names
+    expect desk.merged(editor, "/channels/1") == "News 18:00-19:00"
+  })
+}
+
+test "a listing's time is read to the microsecond" {
+  with_server(() => {
+    editor = signed_in("admin")
+    path = "{new_files(editor)}?replace=true"
+    replies = ["000", "0000001", "000001"].map(fraction => {
+      news = "news,News,2027-03-02T00:00:00.{fraction}Z,2027-03-02T00:30:00Z\n"
+      desk.upload(editor, path, [("a.csv", news)])
+    })
+
+    expect replies.map(reply => reply.status()) == [201, 201, 400]
+    expect replies[2].text_at("field") == "a.csv: start"
+  })
+}
+
+test "a header's cell isn't refused for a line break alone" {
+  with_server(() => {
+    editor = signed_in("admin")
+    files = new_files(editor)
+    text = "id,title,start,end,\"note\nNews,News\",2027-03-02T00:00:00Z,2027-03-02T00:30:00Z,x\n"
+    saved = desk.upload_whole(editor, files, [("a.csv", text)])
+    expect saved.status() == 201 and saved.int_at("items.0.listing_count") == 0
+
+    longer = text + "Quiz,Quiz,2027-03-02T00:30:00Z,2027-03-02T01:00:00Z,x\n"
+    expect desk.upload_whole(editor, files, [("b.csv", longer)]).status() == 400
+  })
+}
