@@ -77,9 +77,9 @@ Channels and files are listed in pages: pass a page's `next` as `?after=`.
 - A listed program's pieces add up to exactly the minutes that it keeps. Those are the minutes of the window that it covers, less any that go to a pin, to a higher source, or to another of its source's listings by NOTES.md's rule for overlaps. This assumes that a channel's sources have different names, which the database ensures.
 - The same listings and issues in any order give the same entries.
 
-**Proved of what goes into a merge** (src/uploads.stet and src/timelines.stet): the window is 28 days from the last midnight in UTC. For each of the channel's sources, the database is asked for the listings and issues that fall in the window once they're delayed. All that it returns is merged, and no other listing or issue is. Each listing keeps its source's rank and its file's issue time.
+**Proved of what goes into a merge** (src/merge_input.stet and src/timelines.stet): the window is 28 days from the last midnight in UTC. For each of the channel's sources, the database is asked for the listings and issues that fall in the window once they're delayed. All that it returns is merged, and no other listing or issue is. Each listing keeps its source's rank and its file's issue time.
 
-**Proved of delays** (src/uploads.stet and src/merge.stet):
+**Proved of delays** (src/merge_input.stet and src/merge.stet):
 - Each listing and period is merged exactly its own source's delay later than the times that the database returned. So no other source's delay moves it, and at 0 it isn't moved. Pins are merged with their own times.
 - Where a source's own listings overlap or supersede each other, the same one wins with a delay as without, only that much later. A pin, a higher source or the window's edge can still cut it differently.
 

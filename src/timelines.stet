@@ -9,10 +9,10 @@ import server/row
 import server/tables
 import server/verbs { Verbs }
 import ./channels { Locked }
+import ./merge_input
 import ./minutes { Minute, Time }
 import ./schedule { EntryRow, Kind, PinChange, Schedule, Timeline }
 import ./stalls
-import ./uploads
 
 // For a route that merges, or that reads a whole timeline. They allow for a channel at its quota.
 pub const limits = http.Options { cpu: 20s, memory: 1 << 30, time_limit: stalls.max_change_time }
@@ -54,18 +54,18 @@ pub fn edit_and_remerge(edit tx: Tx, channel: Locked, change: PinChange?) -> Sch
     made == change
       and Clock.now returned moment
       and span == minutes.window_at(moment)
-      and any uploads.programs_in(_, of_channel, in_span) returned fetched {
+      and any merge_input.programs_in(_, of_channel, in_span) returned fetched {
         of_channel.id == channel.id and in_span == span and fetched == programs
       }
-      and any uploads.issues_in(_, of_channel, in_span) returned fetched {
+      and any merge_input.issues_in(_, of_channel, in_span) returned fetched {
         of_channel.id == channel.id and in_span == span and fetched == dated
       }
   }
 
   now = Clock.now()
   window = minutes.window_at(now)
-  listed = uploads.programs_in(edit tx, channel, window)
-  issues = uploads.issues_in(edit tx, channel, window)
+  listed = merge_input.programs_in(edit tx, channel, window)
+  issues = merge_input.issues_in(edit tx, channel, window)
   key = db_group.key(["{channel.id}"])
   (_, saved) = db_group.update(edit tx, key, Schedule {}, tables_of, Schedule.is_valid, current => {
     // Nothing else edits what's saved, so `update`'s claims hold of it.
