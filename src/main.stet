@@ -19,6 +19,7 @@ import ./nightly
 import ./pins
 import ./sources
 import ./stalls
+import ./stored_files
 import ./timelines
 import ./uploads
 
@@ -31,7 +32,7 @@ claim never uses Db.write except [
   sources.set_ranking,
   sources.set_delay,
   uploads.upload,
-  uploads.remove_file,
+  stored_files.remove_file,
 ]
 
 claim never uses db_group.update except [timelines.edit_and_remerge]
@@ -60,6 +61,7 @@ fn add_routes(edit router: http.Router<Text>) {
   editors.add_routes(edit router)
   channels.add_routes(edit router)
   sources.add_routes(edit router)
+  stored_files.add_routes(edit router)
   uploads.add_routes(edit router)
   timelines.add_routes(edit router)
   pins.add_routes(edit router)

@@ -10,7 +10,7 @@ import server/verbs { Verbs }
 import ./channels { Name }
 import ./merge { Rank }
 import ./minutes { Delay }
-import ./uploads
+import ./quota
 
 const max_sources_per_channel = 100
 
@@ -112,7 +112,7 @@ fn set_delay(_: SignedIn<Text>, channel_id: Int, source_id: Int, new: NewDelay) 
       """))
 
     // A longer delay can bring past listings back into the window.
-    uploads.check_quota(edit tx, channel)
+    quota.check_listings(edit tx, channel)
     source
   })
 }
