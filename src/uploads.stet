@@ -118,31 +118,36 @@ fn parse_files(form: multipart.Form, dating: Dating?) -> List<NewFile> {
   if form.files.is_empty() { fail error.bad_request("the form has no file") }
   var parsed = List<NewFile>()
   for at, file in form.files {
-    name = Name.of(file.header.client_file_name)
-      else fail error.bad_request("file {at + 1}: its name must be 1 to 100 characters")
-
-    // This stands in for any bytes that couldn't be read, so two files could come to share a name.
-    if name.contains("\u{fffd}") {
-      fail error.bad_request("file {at + 1}: its name must be UTF-8, with no control characters")
-    }
-
-    // A form has several ways to write these, so different names could be read as the same one.
-    if name.has('"') or name.has('\\') {
-      fail error.bad_request(
-        "file {at + 1}: its name can't have a double quote, %22 or a backslash"
-      )
-    }
-
-    if parsed.any(other => other.name == name) {
-      fail error.bad_request("file {at + 1}: an earlier one has the same name")
-    }
-
+    name = checked_name(file.header.client_file_name, at + 1, parsed)
     listings = schedule_file.parse(file.content, dating?.declared) catch e { fail in_file(e, name) }
     issue = dating.map(dated => dated.issue_of(listings)) catch e { fail in_file(e, name) }
     parsed.push(NewFile { name, listings, issue })
   }
 
   parsed
+}
+
+// A name says which file an upload replaces, so it has to be read exactly as it was sent. `number`
+// is the file's place in the form, from 1.
+fn checked_name(sent: Str, number: Int, earlier: [NewFile]) -> Name {
+  name =
+    Name.of(sent) else fail error.bad_request("file {number}: its name must be 1 to 100 characters")
+
+  // This stands in for any bytes that couldn't be read, so two files could come to share a name.
+  if name.contains("\u{fffd}") {
+    fail error.bad_request("file {number}: its name must be UTF-8, with no control characters")
+  }
+
+  // A form has several ways to write these, so different names could be read as the same one.
+  if name.has('"') or name.has('\\') {
+    fail error.bad_request("file {number}: its name can't have a double quote, %22 or a backslash")
+  }
+
+  if earlier.any(other => other.name == name) {
+    fail error.bad_request("file {number}: an earlier one has the same name")
+  }
+
+  name
 }
 
 // Puts the file's name in front of the message, and of the column if it names one.
