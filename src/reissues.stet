@@ -1,8 +1,9 @@
 // What a source's later issues supersede. This module reads and saves nothing.
+import sql { Row }
 import ./minutes { Delay, Minute, Span, covers, is_delayed }
 
 // A dated file, which is its source's whole schedule for the period.
-pub data Issue { issued: Minute, period: Span }
+pub data Issue is Row { issued: Minute, period: Span }
 
 pub fn Issue.later_by(self, delay: Delay) -> Issue {
   Issue { issued: @issued, period: @period.later_by(delay) }
@@ -70,29 +71,47 @@ pub fn period_of(declared: Span?, listed: [Span]) -> Span? {
   period
 }
 
-// The minutes that a file speaks for. That's its period if it's dated, and otherwise runs from its
-// first start to its last end. An undated file with no listings has none.
-pub data Extent { issued: Minute?, span: Span }
+// The minutes that a file speaks for. A dated one has its period. An undated one runs from its
+// first start to its last end, and has no minutes if it has no listings.
+pub type FileTimes = dated(Issue) | undated(listed: Span?)
 
-// For each of a source's files, returns whether later issues together cover its whole extent.
-pub fn are_superseded(files: [Extent?], issues: [Issue]) -> List<Bool> {
-  claim result.size == files.size
-  claim every at, file in files {
-    result[at] == (file is some(extent) and is_all_superseded(extent, issues))
-  }
-
-  by_start = issues.sorted_by(issue => issue.period.start)
-  files.map(file => file is some(extent) and is_superseded(extent, by_start))
+pub fn FileTimes.issue(self) -> Issue? {
+  if self is :dated(issue) { issue } else { none }
 }
 
-spec fn is_all_superseded(file: Extent, issues: [Issue]) -> Bool {
-  every minute in file.span.start..file.span.end { supersedes(issues, file.issued, minute) }
+pub fn FileTimes.span(self) -> Span? {
+  match self {
+    :dated(issue) => issue.period
+    :undated(listed) => listed
+  }
+}
+
+// Whether the issues supersede the file at each of its minutes. One with no minutes never is.
+spec fn is_all_superseded(file: FileTimes, issues: [Issue]) -> Bool {
+  match file {
+    :dated(issue) => supersedes_all(issues, issue.issued, issue.period)
+    :undated(listed) => listed is some(span) and supersedes_all(issues, none, span)
+  }
+}
+
+spec fn supersedes_all(issues: [Issue], issued: Minute?, span: Span) -> Bool {
+  every minute in span.start..span.end { supersedes(issues, issued, minute) }
+}
+
+// For each of a source's files, returns whether later issues together cover all of its minutes.
+pub fn are_superseded(files: [FileTimes], issues: [Issue]) -> List<Bool> {
+  claim result.size == files.size
+  claim every at, file in files { result[at] == is_all_superseded(file, issues) }
+
+  by_start = issues.sorted_by(issue => issue.period.start)
+  files.map(
+    file => file.span() is some(span) and is_superseded(file.issue()?.issued, span, by_start)
+  )
 }
 
 // Removing a wholly superseded file brings nothing back.
 pub proof fn is_safe_to_remove(issues: [Issue], at: Int) {
-  require 0 <= at < issues.size,
-    is_all_superseded(Extent { issued: issues[at].issued, span: issues[at].period }, issues)
+  require 0 <= at < issues.size, is_all_superseded(:dated(issues[at]), issues)
   claim every issued: Minute? {
     every minute: Int {
       supersedes(issues[..at] + issues[at + 1..], issued, minute)
@@ -102,29 +121,27 @@ pub proof fn is_safe_to_remove(issues: [Issue], at: Int) {
 }
 
 // A period can be thousands of years long, so this goes by issues and not by minutes.
-fn is_superseded(file: Extent, by_start: [Issue]) -> Bool {
+fn is_superseded(issued: Minute?, span: Span, by_start: [Issue]) -> Bool {
   proved require every later in 0..by_start.size {
     every earlier in 0..later {
       by_start[earlier].period.start <= by_start[later].period.start
     }
   }
 
-  claim result == is_all_superseded(file, by_start)
+  claim result == supersedes_all(by_start, issued, span)
 
-  var reach = file.span.start
+  var reach = span.start
   for at, other in by_start {
     // All that's before `reach` is superseded, but not by any issue so far at `reach` itself.
-    invariant every minute in file.span.start..reach { supersedes(by_start, file.issued, minute) }
+    invariant every minute in span.start..reach { supersedes(by_start, issued, minute) }
 
     invariant every seen in by_start[..at] {
-      not is_later(seen.issued, file.issued) or seen.period.end <= reach
+      not is_later(seen.issued, issued) or seen.period.end <= reach
     }
 
-    if other.period.start > reach or reach >= file.span.end { break }
-    if latest_first(other.issued) < latest_first(file.issued) {
-      reach = max(reach, other.period.end)
-    }
+    if other.period.start > reach or reach >= span.end { break }
+    if latest_first(other.issued) < latest_first(issued) { reach = max(reach, other.period.end) }
   }
 
-  reach >= file.span.end
+  reach >= span.end
 }

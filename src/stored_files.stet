@@ -10,16 +10,15 @@ import server/tables
 import server/verbs { Verbs }
 import ./channels { Name }
 import ./minutes { Minute, Span, Time }
-import ./reissues { Extent, Issue }
+import ./reissues { FileTimes, Issue }
 import ./schedule_file { Listing }
 import ./sources { Source }
 
 // Each file on a page is compared with its source's issues, which have no quota.
 const list_limits = http.Options { cpu: 10s }
 
-// Only a dated file has an issue time and a period, and only one with listings has a first start
-// and a last end.
-pub data File is Row {
+// Only `times` reads the five minutes.
+pub type FileRow {
   id: Int,
   name: Text,
   listing_count: Int,
@@ -30,6 +29,19 @@ pub data File is Row {
   first_start_minute: Minute? = none,
   last_end_minute: Minute? = none,
 }
+
+FileRow is Row
+
+fn FileRow.times(self) -> FileTimes {
+  if @issued_minute is some(issued) {
+    period = span_of(@from_minute, @to_minute) else panic("the table gives a dated file a period")
+    :dated(Issue { issued, period })
+  } else {
+    :undated(span_of(@first_start_minute, @last_end_minute))
+  }
+}
+
+fn span_of(start: Minute?, end: Minute?) -> Span? { Span { start: try start, end: try end } }
 
 type Files {}
 Files is tables.Shared { name = "schedule_file" }
@@ -44,12 +56,6 @@ pub data ListingRow is Row {
 
 // A listing, with its file's issue time.
 pub data DatedListing is Row { row: ListingRow, issued_minute: Minute? }
-
-data IssueRow is Row { issued_minute: Minute, from_minute: Minute, to_minute: Minute }
-
-fn IssueRow.issue(self) -> Issue {
-  Issue { issued: @issued_minute, period: Span { start: @from_minute, end: @to_minute } }
-}
 
 type Listings {}
 Listings is tables.Shared { name = "listing" }
@@ -68,8 +74,8 @@ pub data NewFile { name: Name, listings: List<Listing>, issue: Issue? }
 
 // A file replaces one of the same name and issue time only on request, or two weeks' files that
 // share a name would lose one, by upload order.
-pub fn save(edit tx: Tx, source: Source, files: [NewFile], may_replace: Bool) -> List<File> {
-  var saved = List<File>()
+pub fn save(edit tx: Tx, source: Source, files: [NewFile], may_replace: Bool) -> List<FileRow> {
+  var saved = List<FileRow>()
   for file in files {
     if may_replace {
       tx.execute("""
@@ -84,9 +90,9 @@ pub fn save(edit tx: Tx, source: Source, files: [NewFile], may_replace: Bool) ->
   saved
 }
 
-fn add_file(edit tx: Tx, source_id: Int, file: NewFile) -> File {
+fn add_file(edit tx: Tx, source_id: Int, file: NewFile) -> FileRow {
   listed = reissues.period_of(none, file.listings.map(listing => listing.span))
-  added = tx.execute_one<File>("""
+  added = tx.execute_one<FileRow>("""
     insert into {Files.rows()} (
       source_id, name, listing_count, first_start_minute, last_end_minute,
       issued_minute, from_minute, to_minute)
@@ -133,11 +139,10 @@ pub fn listings_in(edit tx: Tx, source: Source, span: Span) -> List<DatedListing
 }
 
 pub fn issues_of(edit tx: Tx, source: Source, span: Span) -> List<Issue> {
-  found = tx.all<IssueRow>("""
-    select issued_minute, from_minute, to_minute from {Files.rows()}
+  tx.all<Issue>("""
+    select issued_minute as issued, from_minute as start, to_minute as end from {Files.rows()}
     where source_id = {source.id} and to_minute > {span.start} and from_minute < {span.end}
     """)
-  found.map(one => one.issue())
 }
 
 pub fn count_listings_ending_after(edit tx: Tx, source_ids: [Int], minute: Int) -> Int {
@@ -160,29 +165,24 @@ pub data FileView is Json {
   is_superseded: Bool,
 }
 
-pub fn views_of(edit tx: Tx, source: Source, files: [File]) -> List<FileView> {
-  extents = files.map(file => file.extent())
-  whole = reissues.period_of(none, extents.filter_map(extent => extent?.span))
+pub fn views_of(edit tx: Tx, source: Source, files: [FileRow]) -> List<FileView> {
+  times = files.map(file => file.times())
+  whole = reissues.period_of(none, times.filter_map(one => one.span()))
   rivals = if whole is some(span) { issues_of(edit tx, source, span) } else { List<Issue>() }
-  flags = reissues.are_superseded(extents, rivals)
+  flags = reissues.are_superseded(times, rivals)
   List.filled_by(files.size, at => files[at].view(flags[at]))
 }
 
-fn File.extent(self) -> Extent? {
-  start = @from_minute else try @first_start_minute
-  end = @to_minute else try @last_end_minute
-  Extent { issued: @issued_minute, span: Span { start, end } }
-}
-
-fn File.view(self, is_superseded: Bool) -> FileView {
+fn FileRow.view(self, is_superseded: Bool) -> FileView {
+  issue = @times().issue()
   FileView {
     id: @id,
     name: @name,
     listing_count: @listing_count,
     uploaded_at: @uploaded_at,
-    issued: @issued_minute.map(minute => Time { minute }),
-    from: @from_minute.map(minute => Time { minute }),
-    to: @to_minute.map(minute => Time { minute }),
+    issued: issue.map(own => Time { minute: own.issued }),
+    from: issue.map(own => Time { minute: own.period.start }),
+    to: issue.map(own => Time { minute: own.period.end }),
     is_superseded,
   }
 }
@@ -195,6 +195,6 @@ fn list_files(
   paging: owned.Wanted<100>,
 ) -> Page<FileView> {
   source = sources.find(edit tx, channel_id, source_id)
-  page = tx.page<File>(Files.rows().where("source_id = {source.id}"), "id", paging.page())
+  page = tx.page<FileRow>(Files.rows().where("source_id = {source.id}"), "id", paging.page())
   Page { items: views_of(edit tx, source, page.items), next: page.next }
 }

@@ -47,31 +47,27 @@ fn check_option_names(request: Request) {
   }
 }
 
-// When the form's files were issued, and their `from` and `to`.
-data Dating { issued: Minute, declared: Span? }
-
-// Returns none for an undated upload.
-fn UploadOptions.dating(self, now: Moment) -> Dating? {
-  declared: Span? = match (@from, @to) {
-    (none, none) => none
+// Returns `from` to `to`, or none if neither was sent.
+fn UploadOptions.declared(self) -> Span? {
+  span = match (@from, @to) {
+    (none, none) => return none
     (some(from), some(to)) =>
       minutes.between(from, to) else fail error.bad_request("to: must be after from")
     else => fail error.bad_request("from and to must be given together")
   }
 
-  if @issued is none and declared is not none { fail error.bad_request("from and to need issued") }
+  if @issued is none { fail error.bad_request("from and to need issued") }
+  span
+}
+
+// Returns none for an undated upload.
+fn UploadOptions.issue_time(self, now: Moment) -> Minute? {
   issued = try @issued
   if Moment.from_seconds(issued.minute * 60) > now + 1h * max_hours_ahead {
     fail error.bad_request("issued: can't be more than {max_hours_ahead} hours ahead")
   }
 
-  Dating { issued: issued.minute, declared }
-}
-
-fn Dating.issue_of(self, listings: [Listing]) -> Issue {
-  period = reissues.period_of(@declared, listings.map(listing => listing.span))
-    else fail error.bad_request("a dated file with no listings needs from and to")
-  Issue { issued: @issued, period }
+  issued.minute
 }
 
 data Uploaded is Json { items: List<FileView> }
@@ -86,13 +82,14 @@ fn upload(
   form: multipart.Form,
 ) -> Created<Uploaded> {
   // Its files are held to the `from` and `to` that were sent.
-  claim before parse_files(_, dated) {
-    dated?.declared?.start == options.from?.minute and dated?.declared?.end == options.to?.minute
+  claim before parse_files(_, _, span) {
+    span?.start == options.from?.minute and span?.end == options.to?.minute
   }
 
   check_option_names(request)
-  dating = options.dating(Clock.now())
-  files = request.compute(() => parse_files(form, dating))
+  declared = options.declared()
+  issued = options.issue_time(Clock.now())
+  files = request.compute(() => parse_files(form, issued, declared))
   Created(channels.change(channel_id, (tx, channel) => {
     channels.mark_stale(edit tx, channel)
     source = sources.find(edit tx, channel.id, source_id)
@@ -102,11 +99,11 @@ fn upload(
   }))
 }
 
-fn parse_files(form: multipart.Form, dating: Dating?) -> List<NewFile> {
+fn parse_files(form: multipart.Form, issued: Minute?, declared: Span?) -> List<NewFile> {
   // An upload with `from` and `to` supersedes nothing more than 12 hours outside them.
-  claim if succeeds and dating?.declared is some(declared) {
+  claim if succeeds and declared is some(from_to) {
     every file in result {
-      if file.issue is some(issue) { schedule_file.is_near(issue.period, declared) }
+      if file.issue is some(issue) { schedule_file.is_near(issue.period, from_to) }
     }
   }
 
@@ -119,12 +116,21 @@ fn parse_files(form: multipart.Form, dating: Dating?) -> List<NewFile> {
   var parsed = List<NewFile>()
   for at, file in form.files {
     name = checked_name(file.header.client_file_name, at + 1, parsed)
-    listings = schedule_file.parse(file.content, dating?.declared) catch e { fail in_file(e, name) }
-    issue = dating.map(dated => dated.issue_of(listings)) catch e { fail in_file(e, name) }
+    listings = schedule_file.parse(file.content, declared) catch e { fail in_file(e, name) }
+    issue = issue_of(listings, issued, declared) catch e { fail in_file(e, name) }
     parsed.push(NewFile { name, listings, issue })
   }
 
   parsed
+}
+
+// Returns none for an undated file.
+fn issue_of(listings: [Listing], issued: Minute?, declared: Span?) -> Issue? {
+  Issue {
+    issued: try issued,
+    period: reissues.period_of(declared, listings.map(listing => listing.span))
+      else fail error.bad_request("a dated file with no listings needs from and to"),
+  }
 }
 
 // A name says which file an upload replaces, so it has to be read exactly as it was sent. `number`
