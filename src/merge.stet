@@ -1,6 +1,6 @@
 // Merges overlapping programs into one timeline. This module reads and saves nothing.
 import ./minutes { Minute, Span, covers }
-import ./reissues { Issue, is_later, latest_first }
+import ./reissues { Issue, is_issued_after, is_later, latest_first }
 
 part merge_proofs
 
@@ -20,7 +20,7 @@ pub data Entry { span: Span, program: Program? }
 
 // ## The rules, in the spec's words
 
-pub spec fn is_superseded(issues: Issues, program: Program, minute: Int) -> Bool {
+pub spec fn is_superseded_at(issues: Issues, program: Program, minute: Int) -> Bool {
   program.origin is :feed(_, source)
     and issues.get(source) is some(own)
     and reissues.supersedes(own, program.issued, minute)
@@ -28,7 +28,7 @@ pub spec fn is_superseded(issues: Issues, program: Program, minute: Int) -> Bool
 
 // A listing doesn't cover a minute at which it's superseded.
 pub spec fn still_covers(issues: Issues, program: Program, minute: Int) -> Bool {
-  covers(program.span, minute) and not is_superseded(issues, program, minute)
+  covers(program.span, minute) and not is_superseded_at(issues, program, minute)
 }
 
 pub spec fn outranks(a: Origin, b: Origin) -> Bool {
@@ -97,7 +97,7 @@ pub fn merge(window: Span, programs: [Program], issues: Issues) -> List<Entry> {
   // No minute shows a listing that's superseded there.
   claim every entry in result {
     every minute in entry.span.start..entry.span.end {
-      if entry.program is some(program) { not is_superseded(issues, program, minute) }
+      if entry.program is some(program) { not is_superseded_at(issues, program, minute) }
     }
   }
 
@@ -196,7 +196,8 @@ pub proof fn order_is_ignored(
   permutation_sorted(by_precedence(programs), by_precedence(shuffled), (a, b) => beats(a, b))
   prove every program: Program {
     every minute: Int {
-      is_superseded(issues, program, minute) == is_superseded(shuffled_issues, program, minute)
+      is_superseded_at(issues, program, minute)
+        == is_superseded_at(shuffled_issues, program, minute)
     }
   }
 
@@ -291,20 +292,16 @@ fn firsts_of_source(window: Span, origin: Origin, own: [Program], issues: Issues
   claim every i in 0..result.size { is_first_at(own, issues, window.start + i, result[i]) }
 
   firsts = minutes.first_covering(window, own.map(program => program.span))
-  latest = reissues.latest_issued(window, issues_of(issues, origin))
+  latest = reissues.latest_issued(window, own_issues(issues, origin))
 
   // The latest issue comes first, so if the first program is superseded, so are the rest.
   List.filled_by(firsts.size, i => {
     at = firsts[i]
-    if at < own.size and latest_first(own[at].issued) <= latest_first(latest[i]) {
-      at
-    } else {
-      own.size
-    }
+    if at < own.size and not is_issued_after(latest[i], own[at].issued) { at } else { own.size }
   })
 }
 
-fn issues_of(issues: Issues, origin: Origin) -> [Issue] {
+fn own_issues(issues: Issues, origin: Origin) -> [Issue] {
   if origin is :feed(_, source) and issues.get(source) is some(own) { own } else { [] }
 }
 

@@ -12,7 +12,7 @@ import ./stored_files { DatedListing }
 pub fn programs_in(edit tx: Tx, channel: Locked, window: Span) -> List<Program> {
   // Each of the channel's sources is asked for the listings that its delay puts in the window, and
   // no other source is.
-  claim before stored_files.listings_in(_, source, span) {
+  claim before stored_files.find_listings(_, source, span) {
     is_delayed(span, source.delay_minutes, window)
       and any sources.of_channel(_, channel_id) returned ranked {
         channel_id == channel.id and ranked.has(source)
@@ -22,13 +22,13 @@ pub fn programs_in(edit tx: Tx, channel: Locked, window: Span) -> List<Program> 
   claim if succeeds {
     any sources.of_channel(_, channel_id) returned ranked {
       channel_id == channel.id
-        and every source in ranked { stored_files.listings_in(_, source, _) returned _ }
+        and every source in ranked { stored_files.find_listings(_, source, _) returned _ }
     }
   }
 
   // Every listing that's found becomes a program with its own source's rank and delay.
   claim if succeeds {
-    every stored_files.listings_in(_, source, _) returned listings {
+    every stored_files.find_listings(_, source, _) returned listings {
       every listing in listings {
         any program in result { is_listed_as(program, source, listing) }
       }
@@ -38,7 +38,7 @@ pub fn programs_in(edit tx: Tx, channel: Locked, window: Span) -> List<Program> 
   // There are no other programs.
   claim if succeeds {
     every program in result {
-      any stored_files.listings_in(_, source, _) returned listings {
+      any stored_files.find_listings(_, source, _) returned listings {
         any listing in listings { is_listed_as(program, source, listing) }
       }
     }
@@ -48,10 +48,10 @@ pub fn programs_in(edit tx: Tx, channel: Locked, window: Span) -> List<Program> 
   by_rank = sources.of_channel(edit tx, channel.id)
   for done, source in by_rank {
     invariant every earlier in by_rank[..done] {
-      stored_files.listings_in(_, earlier, _) returned _
+      stored_files.find_listings(_, earlier, _) returned _
     }
 
-    listings = stored_files.listings_in(edit tx, source, window.earlier_by(source.delay_minutes))
+    listings = stored_files.find_listings(edit tx, source, window.earlier_by(source.delay_minutes))
     programs.append(programs_of(source, listings))
   }
 
@@ -100,7 +100,7 @@ pub fn issues_in(edit tx: Tx, channel: Locked, window: Span) -> Issues {
 
   // A name has just the issues that were found for the channel's source of that name, with that
   // source's delay.
-  claim before stored_files.issues_of(_, source, span) {
+  claim before stored_files.find_issues(_, source, span) {
     is_delayed(span, source.delay_minutes, window)
       and any sources.of_channel(_, channel_id) returned ranked {
         channel_id == channel.id and ranked.has(source)
@@ -109,7 +109,7 @@ pub fn issues_in(edit tx: Tx, channel: Locked, window: Span) -> Issues {
 
   claim if succeeds {
     every name, own in result {
-      any stored_files.issues_of(_, source, _) returned found {
+      any stored_files.find_issues(_, source, _) returned found {
         source.name == name and reissues.are_delayed(found, source.delay_minutes, own)
       }
     }
@@ -117,7 +117,7 @@ pub fn issues_in(edit tx: Tx, channel: Locked, window: Span) -> Issues {
 
   var issues = Issues()
   for source in sources.of_channel(edit tx, channel.id) {
-    as_sent = stored_files.issues_of(edit tx, source, window.earlier_by(source.delay_minutes))
+    as_sent = stored_files.find_issues(edit tx, source, window.earlier_by(source.delay_minutes))
     issues[source.name] = as_sent.map(issue => issue.later_by(source.delay_minutes))
   }
 

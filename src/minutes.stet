@@ -29,6 +29,10 @@ pub fn Span.earlier_by(self, delay: Delay) -> Span {
   Span { start: @start - delay, end: @end - delay }
 }
 
+pub fn Span.widened_to(self, other: Span) -> Span {
+  Span { start: min(@start, other.start), end: max(@end, other.end) }
+}
+
 pub spec fn covers(span: Span, minute: Int) -> Bool { span.start <= minute < span.end }
 
 pub spec fn is_delayed(sent: Span, delay: Int, shown: Span) -> Bool {
@@ -74,6 +78,20 @@ pub Time is FromText {
 // Returns none unless `end` is after `start`.
 pub fn between(start: Time, end: Time) -> Span? {
   if start.minute < end.minute { Span { start: start.minute, end: end.minute } } else { none }
+}
+
+// Returns the shortest span that takes in all of these, or none if there are none.
+pub fn enclosing(spans: [Span]) -> Span? {
+  claim (result is none) == spans.is_empty()
+  claim if result is some(whole) {
+    (every span in spans { whole.start <= span.start and span.end <= whole.end })
+      and (any span in spans { span.start == whole.start })
+      and (any span in spans { span.end == whole.end })
+  }
+
+  var whole = try spans.first()
+  for span in spans { whole = whole.widened_to(span) }
+  whole
 }
 
 // Whether `at` is the position of the first span that covers the minute, or is just past the last

@@ -31,6 +31,12 @@ test "the window is four weeks from the last midnight" {
   expect window_at(Moment.from_seconds(86_400)) == Span { start: 1_440, end: 41_760 }
 }
 
+test "the enclosing span runs from the first start to the last end, in any order" {
+  (early, late) = (Span { start: 0, end: 10 }, Span { start: 20, end: 30 })
+  expect enclosing([]) is none
+  expect enclosing(each([early, late], [late, early])) == Span { start: 0, end: 30 }
+}
+
 // A minute on or beside the edge of a block.
 type FewBlocks = Int where -1 <= it <= 4
 type Nudge = Int where -1 <= it <= 1

@@ -30,6 +30,17 @@ pub spec fn supersedes(issues: [Issue], issued: Minute?, minute: Int) -> Bool {
   }
 }
 
+// Whether a file that was issued at `a` is later than one that was issued at `b`.
+pub fn is_issued_after(a: Minute?, b: Minute?) -> Bool {
+  claim result == is_later(a, b)
+
+  match (a, b) {
+    (none, _) => false
+    (some(_), none) => true
+    (some(minute_a), some(minute_b)) => minute_a > minute_b
+  }
+}
+
 // A key that sorts the latest issue time first, and undated files last.
 pub fn latest_first(issued: Minute?) -> Int {
   if issued is some(minute) { -minute } else { Int.max_value() }
@@ -49,7 +60,8 @@ pub fn latest_issued(window: Span, issues: [Issue]) -> List<Minute?> {
   firsts.map(at => ordered.get(at)?.issued)
 }
 
-// Returns the span that was declared, if any, widened to take in all of a file's listings.
+// Returns a dated file's period: the span that was declared, if any, widened to take in its
+// listings.
 pub fn period_of(declared: Span?, listed: [Span]) -> Span? {
   claim (result is none) == (declared is none and listed.is_empty())
   claim if result is some(period) {
@@ -63,12 +75,8 @@ pub fn period_of(declared: Span?, listed: [Span]) -> Span? {
       and (declared?.end == some(period.end) or any span in listed { span.end == period.end })
   }
 
-  var period = declared else try listed.first()
-  for span in listed {
-    period = Span { start: min(period.start, span.start), end: max(period.end, span.end) }
-  }
-
-  period
+  whole = minutes.enclosing(listed) else return declared
+  if declared is some(span) { span.widened_to(whole) } else { whole }
 }
 
 // The minutes that a file speaks for. A dated one has its period. An undated one runs from its
@@ -87,7 +95,7 @@ pub fn FileTimes.span(self) -> Span? {
 }
 
 // Whether the issues supersede the file at each of its minutes. One with no minutes never is.
-spec fn is_all_superseded(file: FileTimes, issues: [Issue]) -> Bool {
+spec fn is_wholly_superseded(file: FileTimes, issues: [Issue]) -> Bool {
   match file {
     :dated(issue) => supersedes_all(issues, issue.issued, issue.period)
     :undated(listed) => listed is some(span) and supersedes_all(issues, none, span)
@@ -101,17 +109,17 @@ spec fn supersedes_all(issues: [Issue], issued: Minute?, span: Span) -> Bool {
 // For each of a source's files, returns whether later issues together cover all of its minutes.
 pub fn are_superseded(files: [FileTimes], issues: [Issue]) -> List<Bool> {
   claim result.size == files.size
-  claim every at, file in files { result[at] == is_all_superseded(file, issues) }
+  claim every at, file in files { result[at] == is_wholly_superseded(file, issues) }
 
   by_start = issues.sorted_by(issue => issue.period.start)
   files.map(
-    file => file.span() is some(span) and is_superseded(file.issue()?.issued, span, by_start)
+    file => file.span() is some(span) and later_issues_cover(span, file.issue()?.issued, by_start)
   )
 }
 
 // Removing a wholly superseded file brings nothing back.
 pub proof fn is_safe_to_remove(issues: [Issue], at: Int) {
-  require 0 <= at < issues.size, is_all_superseded(:dated(issues[at]), issues)
+  require 0 <= at < issues.size, is_wholly_superseded(:dated(issues[at]), issues)
   claim every issued: Minute? {
     every minute: Int {
       supersedes(issues[..at] + issues[at + 1..], issued, minute)
@@ -121,7 +129,7 @@ pub proof fn is_safe_to_remove(issues: [Issue], at: Int) {
 }
 
 // A period can be thousands of years long, so this goes by issues and not by minutes.
-fn is_superseded(issued: Minute?, span: Span, by_start: [Issue]) -> Bool {
+fn later_issues_cover(span: Span, issued: Minute?, by_start: [Issue]) -> Bool {
   proved require every later in 0..by_start.size {
     every earlier in 0..later {
       by_start[earlier].period.start <= by_start[later].period.start
@@ -140,7 +148,7 @@ fn is_superseded(issued: Minute?, span: Span, by_start: [Issue]) -> Bool {
     }
 
     if other.period.start > reach or reach >= span.end { break }
-    if latest_first(other.issued) < latest_first(issued) { reach = max(reach, other.period.end) }
+    if is_issued_after(other.issued, issued) { reach = max(reach, other.period.end) }
   }
 
   reach >= span.end

@@ -31,8 +31,8 @@ pub spec fn is_near(span: Span, declared: Span) -> Bool {
 // Fails with 400 at the first fault, since a file with a line left out would show false gaps.
 // `declared` is the upload's `from` and `to`, if it has them.
 pub fn parse(content: [u8], declared: Span? = none) -> List<Listing> {
-  claim if succeeds and declared is some(period) {
-    every listing in result { is_near(listing.span, period) }
+  claim if succeeds and declared is some(from_to) {
+    every listing in result { is_near(listing.span, from_to) }
   }
 
   text = content.utf8() else fail error.bad_request("the file isn't UTF-8")
@@ -48,7 +48,7 @@ pub fn parse(content: [u8], declared: Span? = none) -> List<Listing> {
     line = reader.decode<Line>() catch e { fail e.error() }
     span = minutes.between(line.start, line.end)
       else fail error.bad_request("end: must be after start, on line {reader.line}")
-    if declared is some(period) { check_fits(span, period, reader.line) }
+    if declared is some(from_to) { check_fits(span, from_to, reader.line) }
     listings.push(Listing { id: line.id, title: line.title, span })
   }
 

@@ -91,7 +91,7 @@ pub fn save(edit tx: Tx, source: Source, files: [NewFile], may_replace: Bool) ->
 }
 
 fn add_file(edit tx: Tx, source_id: Int, file: NewFile) -> FileRow {
-  listed = reissues.period_of(none, file.listings.map(listing => listing.span))
+  listed = minutes.enclosing(file.listings.map(listing => listing.span))
   added = tx.execute_one<FileRow>("""
     insert into {Files.rows()} (
       source_id, name, listing_count, first_start_minute, last_end_minute,
@@ -130,7 +130,8 @@ fn remove_file(_: SignedIn<Text>, channel_id: Int, source_id: Int, file_id: Int)
 
 // ## Finding, by the times that were sent
 
-pub fn listings_in(edit tx: Tx, source: Source, span: Span) -> List<DatedListing> {
+// Returns the source's listings that have a minute in the span.
+pub fn find_listings(edit tx: Tx, source: Source, span: Span) -> List<DatedListing> {
   tx.all<DatedListing>("""
     select listing.*, issued_minute
     from {Listings.rows()} join {Files.rows()} on schedule_file.id = file_id
@@ -138,7 +139,8 @@ pub fn listings_in(edit tx: Tx, source: Source, span: Span) -> List<DatedListing
     """)
 }
 
-pub fn issues_of(edit tx: Tx, source: Source, span: Span) -> List<Issue> {
+// Returns the source's issues whose periods have a minute in the span.
+pub fn find_issues(edit tx: Tx, source: Source, span: Span) -> List<Issue> {
   tx.all<Issue>("""
     select issued_minute as issued, from_minute as start, to_minute as end from {Files.rows()}
     where source_id = {source.id} and to_minute > {span.start} and from_minute < {span.end}
@@ -167,8 +169,8 @@ pub data FileView is Json {
 
 pub fn views_of(edit tx: Tx, source: Source, files: [FileRow]) -> List<FileView> {
   times = files.map(file => file.times())
-  whole = reissues.period_of(none, times.filter_map(one => one.span()))
-  rivals = if whole is some(span) { issues_of(edit tx, source, span) } else { List<Issue>() }
+  whole = minutes.enclosing(times.filter_map(one => one.span()))
+  rivals = if whole is some(span) { find_issues(edit tx, source, span) } else { List<Issue>() }
   flags = reissues.are_superseded(times, rivals)
   List.filled_by(files.size, at => files[at].view(flags[at]))
 }
