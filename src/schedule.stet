@@ -103,23 +103,15 @@ spec fn are_all_apart(pins: Map<Int, Pin>) -> Bool {
   }
 }
 
+// Whether no minute is in both.
 spec fn are_apart(a: Pin, b: Pin) -> Bool {
-  a.end_minute <= b.start_minute or b.end_minute <= a.start_minute
+  every minute in a.start_minute..a.end_minute { not (b.start_minute <= minute < b.end_minute) }
 }
 
 fn Schedule.add_pin(edit self, id: Int, pin: Pin, window: Span) {
   require not @pins.has(id)
 
-  // No minute is pinned twice.
-  claim if succeeds {
-    every _, other in old @pins {
-      every minute in pin.start_minute..pin.end_minute {
-        not (other.start_minute <= minute < other.end_minute)
-      }
-    }
-  }
-
-  // A valid pin is accepted and kept as it was given, and the others are left alone.
+  // Just a valid pin is accepted. It's kept as it was given, and the others are left alone.
   claim succeeds == has_room_for(old @pins, pin, window)
   claim if succeeds { @pins.get(id) == some(pin) } else { identical(self, old self) }
   claim every other: Int { other == id or @pins.get(other) == (old @pins).get(other) }
