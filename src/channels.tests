@@ -3,7 +3,7 @@ import tasks
 import server/db { Db }
 import server/scenarios { Reply, TestClient, kill, start, wait }
 import server/test_db
-import ./desk { new_channel, new_editor, new_source, signed_in, with_server }
+import ./desk { add_file, files_of, new_channel, new_editor, new_files, signed_in, with_server }
 
 with scenarios
 with Keys, keys.KeyChecks = desk.fake_keys()
@@ -166,8 +166,8 @@ fn Change.send(self, editor: TestClient) -> Reply {
     :remove_source => editor.delete("/channels/1/sources/1")
     :rank => desk.rank(editor, "/channels/1", [1])
     :set_delay => desk.set_delay(editor, "/channels/1", 1, 60)
-    :upload => desk.upload(editor, "/channels/1/sources/1/files", [("b.csv", "")])
-    :remove_file => editor.delete("/channels/1/sources/1/files/1")
+    :upload => desk.upload(editor, files_of("/channels/1", 1), [("b.csv", "")])
+    :remove_file => editor.delete("{files_of("/channels/1", 1)}/1")
     :add_pin => desk.pin(editor, "/channels/1", "Late", "22:00", "23:00")
     :remove_pin => editor.delete("/channels/1/pins/1")
     :merge => editor.post("/channels/1/merge", "")
@@ -186,7 +186,7 @@ test "each kind of change waits for its own channel's lock, and holds up no othe
   with_server(() => {
     editor = signed_in("admin")
     (busy, other) = (new_channel(editor, "One"), new_channel(editor, "Two"))
-    desk.add_file(editor, busy, new_source(editor, busy, "feed"), "a.csv", "")
+    add_file(editor, new_files(editor, busy), "a.csv", "")
     expect desk.pin(editor, busy, "Flash", "19:00", "19:10").status() == 201
 
     (unlocked_at, replies) = tasks.all(
@@ -222,18 +222,19 @@ fn revision_after(editor: TestClient, reply: Reply, status: Int) -> Int {
 test "a channel's revision counts the saved changes to what a merge reads" {
   with_server(() => {
     editor = signed_in("admin")
-    (channel, feed) = ("/channels/1", "/channels/1/sources/1")
+    channel = "/channels/1"
+    files = files_of(channel, 1)
     two_files: List<(Text, Text)> = [("a.csv", ""), ("b.csv", "")]
     expect revision_after(editor, editor.post("/channels", desk.named("One")), 201) == 0
     expect revision_after(editor, editor.post("{channel}/sources", desk.named("feed")), 201) == 1
-    expect revision_after(editor, desk.upload(editor, "{feed}/files", two_files), 201) == 2
+    expect revision_after(editor, desk.upload(editor, files, two_files), 201) == 2
     expect revision_after(editor, desk.rank(editor, channel, [1]), 200) == 3
     expect revision_after(editor, desk.set_delay(editor, channel, 1, 0), 200) == 4
     expect revision_after(editor, editor.post("{channel}/merge", ""), 200) == 4
     expect revision_after(editor, desk.pin(editor, channel, "Flash", "19:00", "19:10"), 201) == 4
     expect revision_after(editor, editor.post("{channel}/sources", desk.named("feed")), 409) == 4
-    expect revision_after(editor, editor.delete("{feed}/files/1"), 204) == 5
-    expect revision_after(editor, editor.delete("{feed}/files/1"), 404) == 5
-    expect revision_after(editor, editor.delete(feed), 204) == 6
+    expect revision_after(editor, editor.delete("{files}/1"), 204) == 5
+    expect revision_after(editor, editor.delete("{files}/1"), 404) == 5
+    expect revision_after(editor, editor.delete("{channel}/sources/1"), 204) == 6
   })
 }

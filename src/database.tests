@@ -3,7 +3,7 @@ import sql
 import server/db { Schema }
 import server/scenarios
 import server/test_db
-import ./desk { evening, line, mon, period, signed_in }
+import ./desk { evening, files_of, line, mon, period, signed_in }
 import ./main
 
 with scenarios
@@ -26,7 +26,8 @@ test "a file from before the migrations is undated and undelayed, and keeps its 
   steps = Migrations.steps[..11]
   test_db.run(main.main, steps, settings: desk.settings, inserts: [undated_rows], () => {
     editor = signed_in("admin")
-    (channel, files) = ("/channels/1", "/channels/1/sources/1/files")
+    channel = "/channels/1"
+    files = files_of(channel, 1)
     expect evening(editor, channel) == "18:00 Film (feed), 21:00 No listing"
     expect editor.get("{channel}/sources").int_at("items.0.delay_minutes") == 0
     before = editor.get("{channel}/timeline").json_at("entries")
@@ -67,7 +68,8 @@ test "files that an earlier build saved say whether they're superseded, merge an
   steps = Migrations.steps[..14]
   test_db.run(main.main, steps, settings: desk.settings, inserts: [lax_rows], () => {
     editor = signed_in("admin")
-    (channel, files) = ("/channels/1", "/channels/1/sources/1/files")
+    channel = "/channels/1"
+    files = files_of(channel, 1)
     listed = editor.get(files)
     expect List.filled_by(4, i => listed.json_at("items.{i}.is_superseded"))
       == ["false", "true", "false", "false"]

@@ -7,8 +7,8 @@ import server/scenarios { TestClient, anonymous }
 import server/test_db
 import ./database
 import ./desk {
-  add_file, line, merged, mon, new_channel, new_delayed_source, new_source, period, set_delay,
-  signed_in, tue, with_server,
+  add_file, files_of, is_stale, line, merged, mon, new_channel, new_delayed_source, new_source,
+  period, set_delay, signed_in, tue, with_server,
 }
 import ./main
 
@@ -25,10 +25,6 @@ fn delays_of(editor: TestClient, channel: Str) -> Text {
     .join(", ")
 }
 
-fn is_stale(editor: TestClient, channel: Str) -> Bool {
-  editor.get("{channel}/timeline").json_at("is_stale") == "true"
-}
-
 test "a delay shows at the next merge, moves no pin, and can be set back to 0" {
   with_server(() => {
     editor = signed_in("admin")
@@ -37,8 +33,7 @@ test "a delay shows at the next merge, moves no pin, and can be set back to 0" {
     expect delays_of(editor, channel) == "feed 0"
     add_file(
       editor,
-      channel,
-      feed,
+      files_of(channel, feed),
       "a.csv",
       line("News", "18:00", "18:30") + line("Film", "18:30", "21:00"),
     )
@@ -69,9 +64,9 @@ test "a delay moves its own source alone, and stays with it through a ranking" {
     editor = signed_in("admin")
     channel = new_channel(editor, "One")
     local = new_source(editor, channel, "local")
-    add_file(editor, channel, local, "a.csv", line("Weather", "19:00", "19:10"))
+    add_file(editor, files_of(channel, local), "a.csv", line("Weather", "19:00", "19:10"))
     feed = new_delayed_source(editor, channel, "feed", 60)
-    add_file(editor, channel, feed, "a.csv", line("Film", "18:00", "20:00"))
+    add_file(editor, files_of(channel, feed), "a.csv", line("Film", "18:00", "20:00"))
     expect merged(editor, channel) == "Weather 19:00-19:10, Film 19:10-21:00 of 19:00-21:00"
     expect delays_of(editor, channel) == "local 0, feed 60"
 
@@ -91,7 +86,8 @@ test "a delay brings yesterday's listings into the window, and takes the last on
       last,Last,2027-03-28T22:30:00Z,2027-03-28T23:30:00Z
       after,After,2027-03-28T23:30:00Z,2027-03-28T23:45:00Z
       """
-    add_file(editor, channel, new_delayed_source(editor, channel, "feed", 60), "a.csv", lines)
+    feed = new_delayed_source(editor, channel, "feed", 60)
+    add_file(editor, files_of(channel, feed), "a.csv", lines)
     expect merged(editor, channel)
       == "Late 00:00-00:30, Night 00:30-01:30, Last 23:30-00:00 of 23:30-00:30"
 
@@ -108,8 +104,7 @@ test "a program that's delayed past the year 9999 shows that year's last minute 
     feed = new_delayed_source(editor, channel, "feed", 60)
     add_file(
       editor,
-      channel,
-      feed,
+      files_of(channel, feed),
       "a.csv",
       "Closed,Closed,2027-03-02T18:00:00Z,9999-12-31T23:30:00Z",
     )
@@ -120,7 +115,7 @@ test "a program that's delayed past the year 9999 shows that year's last minute 
         Away,Away,2027-03-02T18:00:00Z,9999-12-31T23:59:00Z
         Never,Never,9999-12-31T23:30:00Z,9999-12-31T23:59:00Z
         """
-      add_file(editor, channel, feed, "b.csv", lines)
+      add_file(editor, files_of(channel, feed), "b.csv", lines)
     }
 
     expect editor.post("{channel}/merge", "").int_at("entry_count") == 2
@@ -135,13 +130,13 @@ test "a reissue supersedes the same programs as on the parent, and files keep th
   with_server(() => {
     editor = signed_in("admin")
     channel = new_channel(editor, "One")
-    files = "{channel}/sources/{new_delayed_source(editor, channel, "feed", 60)}/files"
+    files = files_of(channel, new_delayed_source(editor, channel, "feed", 60))
     first = line("News", "18:00", "19:00") + line("Film", "19:00", "21:00")
-    expect desk.upload(editor, "{files}?issued={mon}", [("a.csv", first)]).status() == 201
+    add_file(editor, "{files}?issued={mon}", "a.csv", first)
 
     reissue = "{files}?issued={tue}{period("19:00", "21:00")}"
     expect desk.upload(editor, reissue, [("a.csv", line("Quiz", "18:00", "19:00"))]).status() == 400
-    expect desk.upload(editor, reissue, [("a.csv", line("Quiz", "19:00", "20:00"))]).status() == 201
+    add_file(editor, reissue, "a.csv", line("Quiz", "19:00", "20:00"))
     expect merged(editor, channel) == "News 19:00-20:00 Mon, Quiz 20:00-21:00 Tue"
     expect editor.get(files).text_at("items.1.from") == "2027-03-02T19:00:00Z"
     expect editor.get(files).text_at("items.1.to") == "2027-03-02T21:00:00Z"
@@ -155,14 +150,12 @@ test "an issue whose period ended yesterday still cancels what a delay brings in
     feed = new_delayed_source(editor, channel, "feed", 60)
     add_file(
       editor,
-      channel,
-      feed,
+      files_of(channel, feed),
       "a.csv",
       "night,Night,2027-02-28T23:00:00Z,2027-03-01T00:30:00Z",
     )
     query = "issued={mon}&from=2027-02-28T23:00:00Z&to=2027-02-28T23:30:00Z"
-    expect desk.upload(editor, "{channel}/sources/{feed}/files?{query}", [("a.csv", "")]).status()
-      == 201
+    add_file(editor, "{files_of(channel, feed)}?{query}", "a.csv", "")
     expect merged(editor, channel) == "Night 00:30-01:30 of 00:00-01:30"
   })
 }
@@ -227,7 +220,7 @@ test "the quota of listings goes by their delayed ends" {
   set_time_limit(2m)
   with_room_for_one(() => {
     (editor, channel) = (signed_in("admin"), "/channels/1")
-    add_file(editor, channel, 1, "a.csv", line("News", "18:00", "18:30") + last_night)
+    add_file(editor, files_of(channel, 1), "a.csv", line("News", "18:00", "18:30") + last_night)
     expect set_delay(editor, channel, 1, 30).status() == 200
 
     revision = editor.get("/channels").int_at("items.0.revision")
@@ -238,9 +231,9 @@ test "the quota of listings goes by their delayed ends" {
 
     // An upload counts by its own source's delay, along with the sources that have other delays.
     expect set_delay(editor, channel, 2, 31).status() == 200
-    over = desk.upload(editor, "{channel}/sources/2/files", [("b.csv", "{last_night}")])
+    over = desk.upload(editor, files_of(channel, 2), [("b.csv", "{last_night}")])
     expect over.status() == 409 and over.text_at("error") == "quota"
-    add_file(editor, channel, 1, "b.csv", last_night)
+    add_file(editor, files_of(channel, 1), "b.csv", last_night)
   })
 }
 
@@ -248,11 +241,14 @@ test "when delays and an upload race for the last of the quota, just one gets it
   set_time_limit(5m)
   with_room_for_one(() => {
     (editor, channel) = (signed_in("admin"), "/channels/1")
-    for source in [1, 2] { add_file(editor, channel, source, "a.csv", last_night) }
+    for source in [1, 2] {
+      add_file(editor, files_of(channel, source), "a.csv", last_night)
+    }
+
     news = ("b.csv", line("News", "18:00", "18:30"))
     statuses = simulate(only: [], () => tasks.map_index(3, i => match i {
       0 | 1 => set_delay(editor, channel, i + 1, 60).status()
-      else => desk.upload(editor, "{channel}/sources/2/files", [news]).status()
+      else => desk.upload(editor, files_of(channel, 2), [news]).status()
     }))
 
     expect delays_of(editor, channel) == match statuses {
@@ -269,9 +265,9 @@ test "a merge that races a change of delay shows all of it, or is left stale" {
     editor = signed_in("admin")
     channel = new_channel(editor, "One")
     feed = new_source(editor, channel, "feed")
-    add_file(editor, channel, feed, "a.csv", line("Film", "18:00", "21:00"))
-    cancellation = "{channel}/sources/{feed}/files?issued={mon}{period("20:00", "21:00")}"
-    expect desk.upload(editor, cancellation, [("a.csv", "")]).status() == 201
+    add_file(editor, files_of(channel, feed), "a.csv", line("Film", "18:00", "21:00"))
+    cancellation = "{files_of(channel, feed)}?issued={mon}{period("20:00", "21:00")}"
+    add_file(editor, cancellation, "a.csv", "")
     (delayed, merge) = simulate(
       only: [],
       () => tasks.all(

@@ -47,6 +47,14 @@ pub fn new_delayed_source(editor: TestClient, channel: Str, name: Str, delay: In
   editor.post("{channel}/sources", body.finish()).int_at("id")
 }
 
+// The path of a source's files.
+pub fn files_of(channel: Str, source_id: Int) -> Text { "{channel}/sources/{source_id}/files" }
+
+// Adds a source, and returns the path of its files.
+pub fn new_files(editor: TestClient, channel: Str, source: Str = "feed") -> Text {
+  files_of(channel, new_source(editor, channel, source))
+}
+
 pub fn set_delay(editor: TestClient, channel: Str, source_id: Int, delay: Int) -> Reply {
   body = json.object().put("delay_minutes", delay)
   editor.put("{channel}/sources/{source_id}/delay", body.finish())
@@ -98,9 +106,15 @@ pub fn upload_parts(editor: TestClient, path: Str, parts: [(List<u8>, Text)]) ->
     .call_with_bytes("POST", path, body)
 }
 
-pub fn add_file(editor: TestClient, channel: Str, source_id: Int, name: Str, lines: Str) {
-  path = "{channel}/sources/{source_id}/files"
-  expect upload(editor, path, [("{name}", "{lines}")]).status() == 201
+// Uploads one file, which has to be accepted, and returns what the answer says of it.
+pub fn add_file(editor: TestClient, path: Str, name: Str, lines: Str) -> ignorable Reply {
+  reply = upload(editor, path, [("{name}", "{lines}")])
+  expect reply.status() == 201
+  Reply { ..reply, body: reply.json_at("items.0") }
+}
+
+pub fn is_stale(editor: TestClient, channel: Str) -> Bool {
+  json.decode<Bool>(editor.get("{channel}/timeline").json_at("is_stale"))
 }
 
 // Pins a title on 2027-03-02.

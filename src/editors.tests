@@ -1,6 +1,6 @@
 import keys
 import server/scenarios { anonymous, as_user, kill, start }
-import ./desk { signed_in, login_of, new_editor, with_server }
+import ./desk { login_of, new_editor, signed_in, with_server }
 
 with scenarios
 with Keys, keys.KeyChecks = desk.fake_keys()

@@ -1,7 +1,9 @@
 import keys
 import server/access_test { Customer }
 import server/scenarios { anonymous }
-import ./desk { add_file, line, new_channel, new_editor, new_source, signed_in, with_server }
+import ./desk {
+  add_file, files_of, line, new_channel, new_editor, new_files, new_source, signed_in, with_server,
+}
 
 with scenarios
 with Keys, keys.KeyChecks = desk.fake_keys()
@@ -10,10 +12,10 @@ fn set_up_editor(name: Str) -> Customer {
   (editor, admin) = (new_editor(name), signed_in("admin"))
   channel = new_channel(editor, name)
   source_id = new_source(editor, channel, name)
-  add_file(editor, channel, source_id, "{name}.csv", line(name, "18:00", "21:00"))
-  _ = desk.upload(editor, "{channel}/sources/{source_id}/files?replace=true", [("more.csv", "")])
+  add_file(editor, files_of(channel, source_id), "{name}.csv", line(name, "18:00", "21:00"))
+  _ = desk.upload(editor, "{files_of(channel, source_id)}?replace=true", [("more.csv", "")])
   dated = "issued={desk.mon}{desk.period("20:00", "21:00")}"
-  _ = desk.upload(editor, "{channel}/sources/{source_id}/files?{dated}", [("more.csv", "")])
+  _ = desk.upload(editor, "{files_of(channel, source_id)}?{dated}", [("more.csv", "")])
   _ = desk.evening(editor, channel)
   _ = desk.rank(editor, channel, [source_id])
   _ = desk.set_delay(editor, channel, source_id, 60)
@@ -41,16 +43,10 @@ test "neither a stranger nor an editor who was removed can replace or supersede 
   with_server(() => {
     (removed, admin) = (new_editor("ann"), signed_in("admin"))
     channel = new_channel(admin, "One")
-    add_file(
-      removed,
-      channel,
-      new_source(admin, channel, "feed"),
-      "a.csv",
-      line("Film", "18:00", "21:00"),
-    )
+    add_file(removed, new_files(admin, channel), "a.csv", line("Film", "18:00", "21:00"))
     expect admin.delete("/editors/{admin.get("/editors").text_at("items.1.id")}").status() == 204
 
-    files = "{channel}/sources/1/files"
+    files = files_of(channel, 1)
     dated = "issued={desk.mon}{desk.period("18:00", "21:00")}"
     for caller in [anonymous(), removed] {
       expect desk.upload(caller, "{files}?replace=true", [("a.csv", "")]).status() == 401

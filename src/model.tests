@@ -4,7 +4,7 @@ import json { Json }
 import keys
 import time
 import server/scenarios { TestClient, becomes_true, day, kill, start, wait }
-import ./desk { new_channel, signed_in, with_server }
+import ./desk { files_of, new_channel, signed_in, with_server }
 
 with scenarios
 with Keys, keys.KeyChecks = desk.fake_keys()
@@ -188,7 +188,7 @@ fn Channel.act(edit self, editor: TestClient, action: Action, today: Int) {
     :upload(upload) => if upload.source < @sources.size { @upload(editor, upload) }
     :remove_file(at, file_at) => if at < @sources.size and file_at < @sources[at].files.size {
       id = @sources[at].files.remove(file_at).id
-      expect editor.delete("{@path}/sources/{@sources[at].id}/files/{id}").status() == 204
+      expect editor.delete("{files_of(@path, @sources[at].id)}/{id}").status() == 204
       @timeline.is_stale = true
     }
     :add_pin(sketch) => @add_pin(editor, sketch.showing(), today)
@@ -266,8 +266,7 @@ fn Channel.upload(edit self, editor: TestClient, upload: Upload) {
     201
   }
 
-  reply =
-    desk.upload(editor, "{@path}/sources/{source.id}/files?{options.join("&")}", [(name, lines)])
+  reply = desk.upload(editor, "{files_of(@path, source.id)}?{options.join("&")}", [(name, lines)])
   expect reply.status() == status
   if status != 201 { return }
 
@@ -334,7 +333,7 @@ fn Channel.expect_same(self, editor: TestClient) {
   for at, source in @sources {
     expect sources[at]
       == SourceView { id: source.id, name: source.name, rank: at + 1, delay_minutes: source.delay }
-    expect json.decode<Items<FileView>>(editor.get("{@path}/sources/{source.id}/files").body).items
+    expect json.decode<Items<FileView>>(editor.get(files_of(@path, source.id)).body).items
       == source.files.map(file => source.view_of(file))
   }
 }
@@ -342,7 +341,7 @@ fn Channel.expect_same(self, editor: TestClient) {
 // This goes by what the server says of each file, and not by the model's rule.
 fn Channel.expect_superseded_files_are_spare(self, editor: TestClient) {
   for source in @sources {
-    files = "{@path}/sources/{source.id}/files"
+    files = files_of(@path, source.id)
     for file in json.decode<Items<FileView>>(editor.get(files).body).items {
       if file.is_superseded { expect editor.delete("{files}/{file.id}").status() == 204 }
     }

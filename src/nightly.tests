@@ -2,7 +2,7 @@ import keys
 import server/db { Db }
 import server/scenarios { TestClient, becomes_true, day, kill, start, wait }
 import server/test_db
-import ./desk { add_file, evening, line, new_channel, new_source, pin, signed_in, with_server }
+import ./desk { add_file, evening, line, new_channel, new_files, pin, signed_in, with_server }
 
 with scenarios
 with Keys, keys.KeyChecks = desk.fake_keys()
@@ -24,8 +24,7 @@ test "at 02:00 every channel is merged, and its window moves on" {
   with_server(() => {
     editor = signed_in("admin")
     (channel, other) = (new_channel(editor, "One"), new_channel(editor, "Two"))
-    feed = new_source(editor, channel, "feed")
-    add_file(editor, channel, feed, "a.csv", line("Film", "18:00", "21:00"))
+    add_file(editor, new_files(editor, channel), "a.csv", line("Film", "18:00", "21:00"))
 
     restart_after(until_night - 2m)
     wait(1m)

@@ -3,20 +3,16 @@ import tasks
 import server/db { Db }
 import server/scenarios { TestClient }
 import server/test_db
-import ./desk { add_file, evening, line, new_channel, new_source, pin, signed_in, with_server }
+import ./desk {
+  add_file, evening, files_of, is_stale, line, new_channel, new_files, pin, signed_in, with_server,
+}
 
 with scenarios
 with Keys, keys.KeyChecks = desk.fake_keys()
 
 fn channel_with_film(editor: TestClient) -> Text {
   channel = new_channel(editor, "One")
-  add_file(
-    editor,
-    channel,
-    new_source(editor, channel, "feed"),
-    "a.csv",
-    line("Film", "18:00", "21:00"),
-  )
+  add_file(editor, new_files(editor, channel), "a.csv", line("Film", "18:00", "21:00"))
   expect editor.post("{channel}/merge", "").status() == 200
   channel
 }
@@ -31,7 +27,7 @@ test "a pin shows at once, outlasts merges, and gives its minutes back when it's
     pinned = "18:00 Film (feed), 19:00 Flash (pin), 19:10 Film (feed), 21:00 No listing"
     expect evening(editor, channel) == pinned
 
-    add_file(editor, channel, 1, "b.csv", line("Short", "19:02", "19:04"))
+    add_file(editor, files_of(channel, 1), "b.csv", line("Short", "19:02", "19:04"))
     _ = editor.post("{channel}/merge", "")
     expect evening(editor, channel) == pinned
 
@@ -104,7 +100,7 @@ test "when editors pin, upload and merge at once, no pin is lost and no minute i
   with_server(() => {
     editor = signed_in("admin")
     channel = channel_with_film(editor)
-    files = "{channel}/sources/1/files"
+    files = files_of(channel, 1)
     statuses = simulate(only: [], () => tasks.map_index(5, i => match i {
       0 | 1 => pin(editor, channel, "Flash", "19:00", "19:10").status()
       2 => pin(editor, channel, "Tribute", "20:00", "21:00").status()
@@ -113,10 +109,10 @@ test "when editors pin, upload and merge at once, no pin is lost and no minute i
     }))
 
     expect statuses[..2].sorted() == [201, 409] and statuses[2..] == [201, 201, 200]
-    is_stale = editor.get("{channel}/timeline").json_at("is_stale") == "true"
+    was_stale = is_stale(editor, channel)
     expect evening(editor, channel)
       == "18:00 Film (feed), 19:00 Flash (pin), 19:10 Film (feed), 20:00 Tribute (pin), "
-        + if is_stale { "21:00 No listing" } else { "21:00 Quiz (feed), 22:00 No listing" }
+        + if was_stale { "21:00 No listing" } else { "21:00 Quiz (feed), 22:00 No listing" }
   })
 }
 

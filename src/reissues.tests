@@ -1,24 +1,16 @@
+import json
 import keys
 import tasks
-import server/scenarios { TestClient }
+import server/scenarios { Reply, TestClient }
 import ./desk {
-  day_of, line, merged, mon, new_channel, new_source, period, signed_in, tue, wed, with_server,
+  add_file, day_of, files_of, is_stale, line, merged, mon, new_channel, new_files, period,
+  signed_in, tue, wed, with_server,
 }
 
 with scenarios
 with Keys, keys.KeyChecks = desk.fake_keys()
 
-// Returns the path of the new source's files.
-fn files_of(editor: TestClient, channel: Str, source: Str) -> Text {
-  "{channel}/sources/{new_source(editor, channel, source)}/files"
-}
-
-// Uploads week.csv, and returns its id.
-fn send(editor: TestClient, files: Str, query: Str, lines: Str) -> Int {
-  reply = desk.upload(editor, "{files}?{query}", [("week.csv", "{lines}")])
-  expect reply.status() == 201
-  reply.int_at("items.0.id")
-}
+fn is_superseded(file: Reply) -> Bool { json.decode<Bool>(file.json_at("is_superseded")) }
 
 // The files that say that they're superseded, each with its issue time.
 fn superseded(editor: TestClient, files: Str) -> Text {
@@ -37,7 +29,7 @@ test "a reissue drops the quiz, in either order, and removing it brings the quiz
   with_server(() => {
     editor = signed_in("admin")
     channel = new_channel(editor, "One")
-    files = files_of(editor, channel, "feed")
+    files = new_files(editor, channel)
     news = line("News", "18:00", "18:30")
     first = news
       + line("Quiz", "18:30", "19:00")
@@ -45,9 +37,9 @@ test "a reissue drops the quiz, in either order, and removing it brings the quiz
       + line("Late", "21:00", "22:00")
     second = news + line("Film", "18:30", "20:30") + line("Late", "20:30", "21:30")
     is_in_order = each(true, false)
-    if is_in_order { _ = send(editor, files, "issued={mon}", first) }
-    reissue = send(editor, files, "issued={tue}{period("18:00", "22:00")}", second)
-    if not is_in_order { _ = send(editor, files, "issued={mon}", first) }
+    if is_in_order { add_file(editor, "{files}?issued={mon}", "week.csv", first) }
+    reissue = add_file(editor, "{files}?issued={tue}{period("18:00", "22:00")}", "week.csv", second)
+    if not is_in_order { add_file(editor, "{files}?issued={mon}", "week.csv", first) }
     expect merged(editor, channel)
       == "News 18:00-18:30 Tue, Film 18:30-20:30 Tue, Late 20:30-21:30 Tue"
     expect superseded(editor, files) == "week.csv Mon"
@@ -56,8 +48,8 @@ test "a reissue drops the quiz, in either order, and removing it brings the quiz
     expect editor.get(files).text_at("{monday}.to") == "2027-03-02T22:00:00Z"
 
     expect desk.pin(editor, channel, "Flash", "19:30", "19:45").status() == 201
-    expect editor.delete("{files}/{reissue}").status() == 204
-    expect editor.get("{channel}/timeline").json_at("is_stale") == "true"
+    expect editor.delete("{files}/{reissue.int_at("id")}").status() == 204
+    expect is_stale(editor, channel)
     expect superseded(editor, files) == ""
     expect merged(editor, channel)
       == "News 18:00-18:30 Mon, Quiz 18:30-19:00 Mon, Film 19:00-19:30 of 19:00-21:00 Mon, "
@@ -69,13 +61,13 @@ test "an empty issue cancels its period, which goes to a lower source or to fill
   with_server(() => {
     editor = signed_in("admin")
     channel = new_channel(editor, "One")
-    (feed, backup) = (files_of(editor, channel, "feed"), files_of(editor, channel, "backup"))
-    _ = send(editor, feed, "", line("Film", "18:00", "21:00"))
-    _ = send(editor, feed, "issued={mon}{period("19:00", "20:00")}", "")
-    _ = send(
+    (feed, backup) = (new_files(editor, channel), new_files(editor, channel, "backup"))
+    add_file(editor, feed, "week.csv", line("Film", "18:00", "21:00"))
+    add_file(editor, "{feed}?issued={mon}{period("19:00", "20:00")}", "week.csv", "")
+    add_file(
       editor,
-      backup,
-      "issued={wed}{period("17:00", "22:00")}",
+      "{backup}?issued={wed}{period("17:00", "22:00")}",
+      "week.csv",
       line("Repeat", "19:00", "19:30"),
     )
     expect merged(editor, channel)
@@ -88,17 +80,17 @@ test "a listing that sticks out of its period supersedes for all of its length" 
   with_server(() => {
     editor = signed_in("admin")
     channel = new_channel(editor, "One")
-    files = files_of(editor, channel, "feed")
-    _ = send(
+    files = new_files(editor, channel)
+    add_file(
       editor,
-      files,
-      "issued={mon}",
+      "{files}?issued={mon}",
+      "week.csv",
       line("Film", "20:00", "21:30") + line("Late", "21:30", "22:30"),
     )
-    _ = send(
+    add_file(
       editor,
-      files,
-      "issued={tue}{period("19:00", "21:00")}",
+      "{files}?issued={tue}{period("19:00", "21:00")}",
+      "week.csv",
       line("Film", "20:15", "21:45"),
     )
     expect editor.get(files).text_at("items.1.from") == "2027-03-02T19:00:00Z"
@@ -111,7 +103,7 @@ test "files that were issued together don't supersede each other, and a reissue 
   with_server(() => {
     editor = signed_in("admin")
     channel = new_channel(editor, "One")
-    files = files_of(editor, channel, "feed")
+    files = new_files(editor, channel)
     film = ("a.csv", line("Film", "18:00", "21:00"))
     flash = ("b.csv", line("Flash", "19:00", "19:10"))
     expect desk.upload(editor, "{files}?issued={mon}", [film, flash]).status() == 201
@@ -136,14 +128,14 @@ test "three issues give the same timeline in each of the six orders" {
   with_server(() => {
     editor = signed_in("admin")
     channel = new_channel(editor, "One")
-    files = files_of(editor, channel, "feed")
+    files = new_files(editor, channel)
     issues = [
       (mon, line("Film", "18:00", "22:00")),
       (tue, line("Talk", "18:00", "20:00")),
       (wed, line("Match", "19:00", "22:00")),
     ]
     for at in order {
-      _ = send(editor, files, "issued={issues[at].0}", issues[at].1)
+      add_file(editor, "{files}?issued={issues[at].0}", "week.csv", issues[at].1)
     }
 
     expect merged(editor, channel) == "Talk 18:00-19:00 of 18:00-20:00 Tue, Match 19:00-22:00 Wed"
@@ -154,13 +146,13 @@ test "three issues give the same timeline in each of the six orders" {
 test "a file is superseded by issues on other pages, and only if they reach beyond the window too" {
   with_server(() => {
     editor = signed_in("admin")
-    files = files_of(editor, new_channel(editor, "One"), "feed")
+    files = new_files(editor, new_channel(editor, "One"))
     (first, middle, last) = ("0000-01-01T00:00:00Z", "2030-01-01T00:00:00Z", "9999-12-31T23:59:00Z")
-    _ = send(editor, files, "issued={mon}&from={first}&to={last}", "")
-    _ = send(editor, files, "issued={tue}&from={first}&to={middle}", "")
+    add_file(editor, "{files}?issued={mon}&from={first}&to={last}", "week.csv", "")
+    add_file(editor, "{files}?issued={tue}&from={first}&to={middle}", "week.csv", "")
     expect superseded(editor, files) == ""
 
-    _ = send(editor, files, "issued={wed}&from={middle}&to={last}", "")
+    add_file(editor, "{files}?issued={wed}&from={middle}&to={last}", "week.csv", "")
     page = editor.get("{files}?limit=1")
     expect page.int_at("items.size") == 1 and page.json_at("items.0.is_superseded") == "true"
     expect editor.get("{files}?limit=1&after={page.text_at("next")}").text_at("items.0.issued")
@@ -177,8 +169,8 @@ test "when editors send issues at once, each is saved once and no merge shows pa
   with_server(() => {
     editor = signed_in("admin")
     channel = new_channel(editor, "One")
-    files = files_of(editor, channel, "feed")
-    _ = send(editor, files, "issued={mon}", line("Film", "18:00", "20:00"))
+    files = new_files(editor, channel)
+    add_file(editor, "{files}?issued={mon}", "week.csv", line("Film", "18:00", "20:00"))
     (talk, game) = (line("Talk", "18:00", "19:00"), line("Game", "19:00", "20:00"))
     evening = period("18:00", "20:00")
     statuses = simulate(only: [], () => tasks.map_index(4, i => match i {
@@ -205,9 +197,9 @@ test "a reissue for one day is refused if a listing ends a year late, unless it 
   with_server(() => {
     editor = signed_in("admin")
     channel = new_channel(editor, "One")
-    files = files_of(editor, channel, "feed")
+    files = new_files(editor, channel)
     quiz = "quiz,Quiz,2027-03-04T18:00:00Z,2027-03-04T19:00:00Z\n"
-    _ = send(editor, files, "issued={mon}", line("Film", "18:00", "20:00") + quiz)
+    add_file(editor, "{files}?issued={mon}", "week.csv", line("Film", "18:00", "20:00") + quiz)
 
     mistyped = ("day.csv", "news,News,2027-03-02T18:00:00Z,2028-03-02T19:00:00Z\n")
     refused = desk.upload(editor, "{files}?issued={tue}{whole_day}", [mistyped])
@@ -222,7 +214,7 @@ test "a reissue for one day is refused if a listing ends a year late, unless it 
 test "a listing can stick out of from and to by 12 hours, and not by a minute more" {
   with_server(() => {
     editor = signed_in("admin")
-    files = files_of(editor, new_channel(editor, "One"), "feed")
+    files = new_files(editor, new_channel(editor, "One"))
     path = "{files}?issued={mon}{whole_day}"
     late = "late,Late,2027-03-02T23:00:00Z,2027-03-03T12:00:00Z\n"
     early = "early,Early,2027-03-01T12:00:00Z,2027-03-02T01:00:00Z\n"
@@ -245,27 +237,20 @@ test "a listing can stick out of from and to by 12 hours, and not by a minute mo
   })
 }
 
-// Uploads an undated file, and returns whether the answer says that it's superseded.
-fn is_superseded_at_once(editor: TestClient, files: Str, name: Str, lines: Str) -> Bool {
-  reply = desk.upload(editor, files, [("{name}", "{lines}")])
-  expect reply.status() == 201
-  reply.json_at("items.0.is_superseded") == "true"
-}
-
 test "an undated correction that can never show says that it's superseded" {
   with_server(() => {
     editor = signed_in("admin")
     channel = new_channel(editor, "One")
-    (feed, backup) = (files_of(editor, channel, "feed"), files_of(editor, channel, "backup"))
-    _ = send(editor, feed, "issued={mon}", line("News", "18:00", "19:00"))
-    _ = send(editor, feed, "issued={tue}", line("Film", "19:00", "21:00"))
+    (feed, backup) = (new_files(editor, channel), new_files(editor, channel, "backup"))
+    add_file(editor, "{feed}?issued={mon}", "week.csv", line("News", "18:00", "19:00"))
+    add_file(editor, "{feed}?issued={tue}", "week.csv", line("Film", "19:00", "21:00"))
     quiz = line("Quiz", "18:30", "19:30")
-    expect is_superseded_at_once(editor, feed, "quiz.csv", quiz)
+    expect is_superseded(add_file(editor, feed, "quiz.csv", quiz))
     expect merged(editor, channel) == "News 18:00-19:00 Mon, Film 19:00-21:00 Tue"
 
-    expect not is_superseded_at_once(editor, feed, "late.csv", line("Late", "20:30", "21:01"))
-    expect not is_superseded_at_once(editor, feed, "empty.csv", "")
-    expect not is_superseded_at_once(editor, backup, "quiz.csv", quiz)
+    expect not is_superseded(add_file(editor, feed, "late.csv", line("Late", "20:30", "21:01")))
+    expect not is_superseded(add_file(editor, feed, "empty.csv", ""))
+    expect not is_superseded(add_file(editor, backup, "quiz.csv", quiz))
   })
 }
 
@@ -274,14 +259,14 @@ test "an undated file is superseded only while dated ones cover it from first to
   with_server(() => {
     editor = signed_in("admin")
     channel = new_channel(editor, "One")
-    files = "{channel}/sources/{desk.new_delayed_source(editor, channel, "feed", delay)}/files"
-    expect not is_superseded_at_once(editor, files, "quiz.csv", line("Quiz", "18:30", "19:30"))
-    _ = send(editor, files, "issued={mon}", line("News", "18:00", "19:00"))
+    files = files_of(channel, desk.new_delayed_source(editor, channel, "feed", delay))
+    expect not is_superseded(add_file(editor, files, "quiz.csv", line("Quiz", "18:30", "19:30")))
+    add_file(editor, "{files}?issued={mon}", "week.csv", line("News", "18:00", "19:00"))
     expect editor.get(files).json_at("items.0.is_superseded") == "false"
-    film = send(editor, files, "issued={tue}", line("Film", "19:00", "21:00"))
+    film = add_file(editor, "{files}?issued={tue}", "week.csv", line("Film", "19:00", "21:00"))
     expect editor.get(files).json_at("items.0.is_superseded") == "true"
 
-    expect editor.delete("{files}/{film}").status() == 204
+    expect editor.delete("{files}/{film.int_at("id")}").status() == 204
     expect editor.get(files).json_at("items.0.is_superseded") == "false"
     expect merged(editor, channel)
       == if delay == 0 {
@@ -291,9 +276,9 @@ test "an undated file is superseded only while dated ones cover it from first to
       }
 
     // A gap between its listings has to be covered too.
-    _ = send(editor, files, "issued={wed}", line("Talk", "20:00", "21:00"))
+    add_file(editor, "{files}?issued={wed}", "week.csv", line("Talk", "20:00", "21:00"))
     apart = line("Play", "20:00", "20:30") + line("Game", "18:00", "18:30")
-    expect not is_superseded_at_once(editor, files, "apart.csv", apart)
+    expect not is_superseded(add_file(editor, files, "apart.csv", apart))
   })
 }
 
@@ -301,11 +286,11 @@ test "a dated file is superseded by its period, and an undated one by its listin
   with_server(() => {
     editor = signed_in("admin")
     channel = new_channel(editor, "One")
-    files = files_of(editor, channel, "feed")
+    files = new_files(editor, channel)
     news = line("News", "18:00", "19:00")
-    _ = send(editor, files, "issued={mon}{period("17:00", "20:00")}", news)
-    _ = send(editor, files, "", news)
-    _ = send(editor, files, "issued={tue}{period("18:00", "19:00")}", "")
+    add_file(editor, "{files}?issued={mon}{period("17:00", "20:00")}", "week.csv", news)
+    add_file(editor, files, "week.csv", news)
+    add_file(editor, "{files}?issued={tue}{period("18:00", "19:00")}", "week.csv", "")
 
     listed = editor.get(files)
     expect List.filled_by(3, i => listed.json_at("items.{i}.is_superseded"))

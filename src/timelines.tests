@@ -1,6 +1,9 @@
 import keys
 import server/scenarios
-import ./desk { add_file, evening, line, new_channel, new_source, signed_in, with_server }
+import ./desk {
+  add_file, evening, files_of, is_stale, line, new_channel, new_files, new_source, signed_in,
+  with_server,
+}
 
 with scenarios
 with Keys, keys.KeyChecks = desk.fake_keys()
@@ -23,15 +26,9 @@ test "a merge splits a program around a higher source, and follows a new ranking
     editor = signed_in("admin")
     (channel, other) = (new_channel(editor, "One"), new_channel(editor, "Two"))
     (sports, feed) = (new_source(editor, channel, "sports"), new_source(editor, channel, "feed"))
-    add_file(editor, channel, feed, "a.csv", line("Film", "18:00", "21:00"))
-    add_file(editor, channel, sports, "a.csv", line("Match", "19:00", "20:00"))
-    add_file(
-      editor,
-      other,
-      new_source(editor, other, "feed"),
-      "a.csv",
-      line("Quiz", "18:00", "23:00"),
-    )
+    add_file(editor, files_of(channel, feed), "a.csv", line("Film", "18:00", "21:00"))
+    add_file(editor, files_of(channel, sports), "a.csv", line("Match", "19:00", "20:00"))
+    add_file(editor, new_files(editor, other), "a.csv", line("Quiz", "18:00", "23:00"))
 
     expect editor.post("{channel}/merge", "").body == `{"entry_count":5,"no_listing_minutes":40140}`
     expect evening(editor, channel)
@@ -58,7 +55,7 @@ test "each of several sources beats all those below it, whatever else favors the
     // A lower source's program starts later, which would win it a tie in rank.
     for rank in 1..=5 {
       source = new_source(editor, channel, "rank {rank}")
-      add_file(editor, channel, source, "a.csv", line("Film", "18:0{rank}", "19:0{rank}"))
+      add_file(editor, files_of(channel, source), "a.csv", line("Film", "18:0{rank}", "19:0{rank}"))
     }
 
     _ = editor.post("{channel}/merge", "")
@@ -74,13 +71,12 @@ test "programs that cross the window's edges are cut there" {
     channel = new_channel(editor, "One")
     add_file(
       editor,
-      channel,
-      new_source(editor, channel, "feed"),
+      new_files(editor, channel),
       "a.csv",
       """
-        a,Early,2027-02-28T23:00:00Z,2027-03-01T01:01:00+01:00
-        b,Late,2027-03-28T23:59:00Z,9999-12-31T23:59:00Z
-        """,
+          a,Early,2027-02-28T23:00:00Z,2027-03-01T01:01:00+01:00
+          b,Late,2027-03-28T23:59:00Z,9999-12-31T23:59:00Z
+          """,
     )
 
     expect editor.post("{channel}/merge", "").body == `{"entry_count":3,"no_listing_minutes":40318}`
@@ -100,7 +96,7 @@ test "the order of uploads doesn't matter, even where one source's files disagre
     shown = [files.sorted(), files.reversed()].map(order => {
       channel = new_channel(editor, order[0].0)
       feed = new_source(editor, channel, "feed")
-      for (name, lines) in order { add_file(editor, channel, feed, name, lines) }
+      for (name, lines) in order { add_file(editor, files_of(channel, feed), name, lines) }
       _ = editor.post("{channel}/merge", "")
       editor.get("{channel}/timeline").json_at("entries")
     })
@@ -117,16 +113,16 @@ test "each change to the sources leaves the timeline stale until the next merge"
       before = evening(editor, channel)
       match step {
         0 => _ = new_source(editor, channel, "feed")
-        1 => add_file(editor, channel, 1, "a.csv", line("Film", "18:00", "21:00"))
+        1 => add_file(editor, files_of(channel, 1), "a.csv", line("Film", "18:00", "21:00"))
         2 => _ = desk.rank(editor, channel, [1])
-        3 => _ = editor.delete("{channel}/sources/1/files/1")
+        3 => _ = editor.delete("{files_of(channel, 1)}/1")
         else => _ = editor.delete("{channel}/sources/1")
       }
 
-      expect editor.get("{channel}/timeline").json_at("is_stale") == "true"
+      expect is_stale(editor, channel)
       expect evening(editor, channel) == before
       _ = editor.post("{channel}/merge", "")
-      expect editor.get("{channel}/timeline").json_at("is_stale") == "false"
+      expect not is_stale(editor, channel)
     }
   })
 }
@@ -136,7 +132,7 @@ test "a timeline can be asked for with only from, or only to" {
     editor = signed_in("admin")
     channel = new_channel(editor, "One")
     lines = line("News", "18:00", "19:00") + line("Film", "19:00", "21:00")
-    add_file(editor, channel, new_source(editor, channel, "feed"), "a.csv", lines)
+    add_file(editor, new_files(editor, channel), "a.csv", lines)
     expect editor.post("{channel}/merge", "").status() == 200
     (start, seven, end) = ("2027-03-01T00:00:00Z", "2027-03-02T19:00:00Z", "2027-03-29T00:00:00Z")
 

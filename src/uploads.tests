@@ -2,7 +2,10 @@ import keys
 import tasks
 import server/scenarios { TestClient }
 import server/test_db
-import ./desk { evening, line, mon, new_channel, new_source, period, signed_in, tue, with_server }
+import ./desk {
+  add_file, evening, files_of, is_stale, line, mon, new_channel, new_files, new_source, period,
+  signed_in, tue, with_server,
+}
 
 with scenarios
 with Keys, keys.KeyChecks = desk.fake_keys()
@@ -10,8 +13,7 @@ with Keys, keys.KeyChecks = desk.fake_keys()
 test "files are uploaded, replaced only on request, and removed" {
   with_server(() => {
     editor = signed_in("admin")
-    channel = new_channel(editor, "One")
-    files = "{channel}/sources/{new_source(editor, channel, "feed")}/files"
+    files = new_files(editor, new_channel(editor, "One"))
     (news, film) = (line("News", "18:00", "19:00"), line("Film", "19:00", "21:00"))
     expect desk.upload(editor, files, [("a.csv", news), ("b.csv", news + film)]).status() == 201
     expect editor.get(files).int_at("items.1.listing_count") == 2
@@ -34,12 +36,12 @@ test "replacing a file leaves those of the same name in other sources and channe
     (channel, other) = (new_channel(editor, "One"), new_channel(editor, "Two"))
     (feed, sports) = (new_source(editor, channel, "feed"), new_source(editor, channel, "sports"))
     foreign = new_source(editor, other, "feed")
-    desk.add_file(editor, channel, feed, "a.csv", line("News", "18:00", "19:00"))
-    desk.add_file(editor, channel, sports, "a.csv", line("Match", "19:00", "20:00"))
-    desk.add_file(editor, other, foreign, "a.csv", line("Quiz", "18:00", "19:00"))
+    add_file(editor, files_of(channel, feed), "a.csv", line("News", "18:00", "19:00"))
+    add_file(editor, files_of(channel, sports), "a.csv", line("Match", "19:00", "20:00"))
+    add_file(editor, files_of(other, foreign), "a.csv", line("Quiz", "18:00", "19:00"))
 
-    path = "{channel}/sources/{feed}/files?replace=true"
-    expect desk.upload(editor, path, [("a.csv", line("Film", "18:00", "18:30"))]).status() == 201
+    path = "{files_of(channel, feed)}?replace=true"
+    add_file(editor, path, "a.csv", line("Film", "18:00", "18:30"))
     for merged in [channel, other] { expect editor.post("{merged}/merge", "").status() == 200 }
     expect evening(editor, channel)
       == "18:00 Film (feed), 18:30 No listing, 19:00 Match (sports), 20:00 No listing"
@@ -50,10 +52,9 @@ test "replacing a file leaves those of the same name in other sources and channe
 test "an upload with a fault saves nothing, and says where the fault is" {
   with_server(() => {
     editor = signed_in("admin")
-    channel = new_channel(editor, "One")
-    files = "{channel}/sources/{new_source(editor, channel, "feed")}/files"
+    files = new_files(editor, new_channel(editor, "One"))
     (good, backward) = (line("News", "18:00", "19:00"), line("Film", "21:00", "19:00"))
-    expect desk.upload(editor, files, [("a.csv", good)]).status() == 201
+    add_file(editor, files, "a.csv", good)
 
     refused =
       desk.upload(editor, "{files}?replace=true", [("a.csv", ""), ("b.csv", good + backward)])
@@ -72,15 +73,10 @@ test "an upload with a fault saves nothing, and says where the fault is" {
   })
 }
 
-fn new_files(editor: TestClient) -> Text {
-  channel = new_channel(editor, "One")
-  "{channel}/sources/{new_source(editor, channel, "feed")}/files"
-}
-
 test "a dated file shows its issue time and its own period, and an undated one shows neither" {
   with_server(() => {
     editor = signed_in("admin")
-    files = new_files(editor)
+    files = new_files(editor, new_channel(editor, "One"))
     (news, film) = (line("News", "18:00", "19:00"), line("Film", "20:15", "21:45"))
     replies = [
       desk.upload(editor, "{files}?issued={mon}", [("a.csv", film + news), ("b.csv", news)]),
@@ -108,7 +104,7 @@ test "a dated file shows its issue time and its own period, and an undated one s
 test "an upload that's dated wrongly gets 400, and saves nothing" {
   with_server(() => {
     editor = signed_in("admin")
-    files = new_files(editor)
+    files = new_files(editor, new_channel(editor, "One"))
     news = line("News", "18:00", "19:00")
     faulty: List<Text> = [
       period("18:00", "19:00"),
@@ -148,7 +144,7 @@ test "an upload that's dated wrongly gets 400, and saves nothing" {
 
     // These are 23 and 24 hours ahead.
     for issued in ["2027-03-02T08:00:00Z", "2027-03-02T10:00:00%2B01:00"] {
-      expect desk.upload(editor, "{files}?issued={issued}", [("a.csv", news)]).status() == 201
+      add_file(editor, "{files}?issued={issued}", "a.csv", news)
     }
   })
 }
@@ -156,7 +152,7 @@ test "an upload that's dated wrongly gets 400, and saves nothing" {
 test "a name is taken, and a file is replaced, only within one issue time" {
   with_server(() => {
     editor = signed_in("admin")
-    files = new_files(editor)
+    files = new_files(editor, new_channel(editor, "One"))
     queries: List<Text> = ["", "issued={mon}", "issued={tue}"]
     for query in queries {
       file = ("a.csv", line("News", "18:00", "19:00"))
@@ -200,7 +196,7 @@ test "two stray quotes that would swallow listings get 400, and nothing is saved
   ending = each("\n", "\r\n")
   with_server(() => {
     editor = signed_in("admin")
-    files = new_files(editor)
+    files = new_files(editor, new_channel(editor, "One"))
     refused = desk.upload_whole(editor, files, [("a.csv", text.replace("\n", ending))])
     expect refused.status() == 400
     expect refused.text_at("message")
@@ -214,10 +210,10 @@ test "one cell can have a line break, and another a date" {
     editor = signed_in("admin")
     synopsis = "\"Headlines, sport,\nweather, travel, and more.\""
     text = file_with_notes(["note", synopsis, "First shown 2026-03-01", ""])
-    reply = desk.upload_whole(editor, new_files(editor), [("a.csv", text)])
+    channel = new_channel(editor, "One")
+    reply = desk.upload_whole(editor, new_files(editor, channel), [("a.csv", text)])
     expect reply.status() == 201 and reply.int_at("items.0.listing_count") == 3
-    expect desk.merged(editor, "/channels/1")
-      == "News 00:00-00:30, Quiz 00:30-01:00, Film 01:00-01:30"
+    expect desk.merged(editor, channel) == "News 00:00-00:30, Quiz 00:30-01:00, Film 01:00-01:30"
   })
 }
 
@@ -226,8 +222,7 @@ fn named_part(name: [u8]) -> List<u8> { concat([`; filename="`, name, `"`]) }
 test "a schedule that's sent without a file name isn't silently left out" {
   with_server(() => {
     editor = signed_in("admin")
-    channel = new_channel(editor, "One")
-    files = "{channel}/sources/{new_source(editor, channel, "feed")}/files"
+    files = new_files(editor, new_channel(editor, "One"))
     (news, film) = (line("News", "18:00", "19:00"), line("Film", "19:00", "21:00"))
     reply = desk.upload_parts(editor, files, [(named_part("a.csv"), news), ([], film)])
     expect reply.status() == 400
@@ -242,8 +237,7 @@ type SentParts = List<SentPart> where 1 <= it.size <= 4
 test "an upload saves every schedule in its form, or none" (sent: SentParts) {
   with_server(() => {
     editor = signed_in("admin")
-    channel = new_channel(editor, "One")
-    files = "{channel}/sources/{new_source(editor, channel, "feed")}/files"
+    files = new_files(editor, new_channel(editor, "One"))
     parts = List.filled_by(sent.size, i => {
       disposition = match sent[i].naming {
         :by_name => named_part("{i}.csv")
@@ -266,8 +260,7 @@ test "an upload saves every schedule in its form, or none" (sent: SentParts) {
 test "a file doesn't replace one of another name, when neither name is UTF-8" {
   with_server(() => {
     editor = signed_in("admin")
-    channel = new_channel(editor, "One")
-    files = "{channel}/sources/{new_source(editor, channel, "feed")}/files"
+    files = new_files(editor, new_channel(editor, "One"))
 
     // These are "Пн.csv" and "Вт.csv", for Monday and Tuesday, in Windows-1251.
     names = [concat([[0xcf, 0xed], ".csv"]), concat([[0xc2, 0xf2], ".csv"])]
@@ -283,7 +276,7 @@ test "a file doesn't replace one of another name, when neither name is UTF-8" {
 test "a name with a double quote or a backslash gets 400, however the form writes it" {
   with_server(() => {
     editor = signed_in("admin")
-    files = new_files(editor)
+    files = new_files(editor, new_channel(editor, "One"))
     plain: List<Text> = ["a%20b.csv", "a b.csv", "100%.csv", "x/a.csv"]
     for name in plain {
       expect desk.upload_parts(editor, files, [(named_part(name), "")]).status() == 201
@@ -308,7 +301,8 @@ test "a name with a double quote or a backslash gets 400, however the form write
 test "however a character is escaped, replacing a file deletes none that was sent under another name" {
   with_server(() => {
     editor = signed_in("admin")
-    path = "{new_files(editor)}?replace=true"
+    files = new_files(editor, new_channel(editor, "One"))
+    path = "{files}?replace=true"
     var accepted = List<List<Text?>>()
     for code in 0x20..0x7f {
       plain = "{Char(u8(code))}"
@@ -345,8 +339,7 @@ type NameSketch = List<PieceIndex> where 1 <= it.size <= 3
 test "a file is saved under exactly the name that was sent, or refused" (sketch: NameSketch) {
   with_server(() => {
     editor = signed_in("admin")
-    channel = new_channel(editor, "One")
-    files = "{channel}/sources/{new_source(editor, channel, "feed")}/files"
+    files = new_files(editor, new_channel(editor, "One"))
     name = sketch.flat_map(at => name_pieces[at])
     reply = desk.upload_parts(editor, files, [(named_part(name), "")])
     if reply.status() == 201 {
@@ -362,17 +355,17 @@ test "a file is reached only through its own channel and source" {
     editor = signed_in("admin")
     (channel, other) = (new_channel(editor, "One"), new_channel(editor, "Two"))
     (feed, sports) = (new_source(editor, channel, "feed"), new_source(editor, channel, "sports"))
-    id = desk.upload(editor, "{channel}/sources/{feed}/files", [("a.csv", "")]).int_at("items.0.id")
-    expect desk.upload(editor, "{other}/sources/{feed}/files", [("b.csv", "")]).status() == 404
-    expect editor.get("{other}/sources/{feed}/files").status() == 404
-    expect editor.delete("{other}/sources/{feed}/files/{id}").status() == 404
-    expect editor.delete("{channel}/sources/{sports}/files/{id}").status() == 404
+    id = add_file(editor, files_of(channel, feed), "a.csv", "").int_at("id")
+    expect desk.upload(editor, files_of(other, feed), [("b.csv", "")]).status() == 404
+    expect editor.get(files_of(other, feed)).status() == 404
+    expect editor.delete("{files_of(other, feed)}/{id}").status() == 404
+    expect editor.delete("{files_of(channel, sports)}/{id}").status() == 404
   })
 }
 
 // The first source's files, each with its count of listings.
 fn file_list(editor: TestClient, channel: Str) -> Text {
-  listed = editor.get("{channel}/sources/1/files")
+  listed = editor.get(files_of(channel, 1))
   List
     .filled_by(listed.int_at("items.size"), i => {
       "{listed.text_at("items.{i}.name")} has {listed.int_at("items.{i}.listing_count")}"
@@ -382,7 +375,7 @@ fn file_list(editor: TestClient, channel: Str) -> Text {
 
 fn channel_with_two_files(editor: TestClient) -> Text {
   channel = new_channel(editor, "One")
-  files = "{channel}/sources/{new_source(editor, channel, "feed")}/files"
+  files = new_files(editor, channel)
   (news, film) = (line("News", "18:00", "19:00"), line("Film", "19:00", "21:00"))
   expect desk.upload(editor, files, [("a.csv", news), ("b.csv", film)]).status() == 201
   expect editor.post("{channel}/merge", "").status() == 200
@@ -395,13 +388,13 @@ test "whatever fails, an upload that replaces files is saved whole or not at all
     editor = signed_in("admin")
     channel = channel_with_two_files(editor)
     quiz_and_talk = line("Quiz", "18:00", "18:30") + line("Talk", "18:30", "19:00")
-    reply = simulate(() => desk.upload(editor, "{channel}/sources/1/files?replace=true", [
+    reply = simulate(() => desk.upload(editor, "{files_of(channel, 1)}?replace=true", [
       ("a.csv", quiz_and_talk),
       ("b.csv", line("Match", "19:00", "20:00")),
     ]))
 
     // The mark of staleness is saved with the files.
-    is_saved = editor.get("{channel}/timeline").json_at("is_stale") == "true"
+    is_saved = is_stale(editor, channel)
     expect is_saved or reply.end is not :status(201)
     expect not is_saved or reply.end is not :status(400..=499)
     expect editor.post("{channel}/merge", "").status() == 200
@@ -420,7 +413,7 @@ test "when editors replace the same files at once, no merge mixes their uploads"
   with_server(() => {
     editor = signed_in("admin")
     channel = channel_with_two_files(editor)
-    path = "{channel}/sources/1/files?replace=true"
+    path = "{files_of(channel, 1)}?replace=true"
     (quiz, talk) = (line("Quiz", "18:00", "19:00"), line("Talk", "18:00", "19:00"))
     (game, play) = (line("Game", "19:00", "20:00"), line("Play", "19:00", "22:00"))
     statuses = simulate(only: [], () => tasks.map_index(3, i => match i {
@@ -437,10 +430,10 @@ test "when editors replace the same files at once, no merge mixes their uploads"
     raced = evening(editor, channel)
     expect uploaded.has(raced) or raced == "18:00 News (feed), 19:00 Film (feed), 21:00 No listing"
 
-    is_stale = editor.get("{channel}/timeline").json_at("is_stale") == "true"
+    was_stale = is_stale(editor, channel)
     _ = editor.post("{channel}/merge", "")
     expect uploaded.has(evening(editor, channel))
-    expect is_stale == (evening(editor, channel) != raced)
+    expect was_stale == (evening(editor, channel) != raced)
   })
 }
 
@@ -448,7 +441,7 @@ test "a form can have 1,000 files, and no more" {
   set_time_limit(2m)
   with_server(() => {
     editor = signed_in("admin")
-    files = new_files(editor)
+    files = new_files(editor, new_channel(editor, "One"))
     empty_files: List<(Text, Text)> = List.filled_by(1_001, i => ("{i}.csv", ""))
     refused = desk.upload(editor, files, empty_files)
     expect refused.status() == 413 and refused.text_at("error") == "too_large"
@@ -466,7 +459,7 @@ fn file_with_columns(count: Int) -> Text {
 test "a file can have 1,000 columns, and no more" {
   with_server(() => {
     editor = signed_in("admin")
-    files = new_files(editor)
+    files = new_files(editor, new_channel(editor, "One"))
     refused = desk.upload_whole(editor, files, [("a.csv", file_with_columns(1_001))])
     expect refused.status() == 400
     expect refused.text_at("message") == "a.csv: a row has too many cells, on line 1"
@@ -477,8 +470,9 @@ test "a file can have 1,000 columns, and no more" {
 test "an upload with several faults is refused for the first" {
   with_server(() => {
     editor = signed_in("admin")
-    (channel, files) = ("/channels/1", new_files(editor))
-    missing = "{channel}/sources/99/files"
+    channel = new_channel(editor, "One")
+    files = new_files(editor, channel)
+    missing = files_of(channel, 99)
     expect editor.post("{channel}/merge", "").status() == 200
     (good, backward) = (line("News", "18:00", "19:00"), line("Film", "21:00", "19:00"))
     faulty = ("a.csv", backward)
@@ -502,14 +496,15 @@ test "an upload with several faults is refused for the first" {
 
     expect desk.upload(editor, missing, [("a.csv", good)]).status() == 404
     expect editor.get(files).int_at("items.size") == 0
-    expect editor.get("{channel}/timeline").json_at("is_stale") == "false"
+    expect not is_stale(editor, channel)
   })
 }
 
 test "names that differ only by case, a space or a control character are different files" {
   with_server(() => {
     editor = signed_in("admin")
-    files = new_files(editor)
+    channel = new_channel(editor, "One")
+    files = new_files(editor, channel)
     names: List<Text> = ["a.csv", "A.csv", " a.csv", "a\tb.csv", "a\u{85}b.csv"]
     for name in names {
       sent = (named_part(name), line("News", "18:00", "19:00"))
@@ -519,14 +514,15 @@ test "names that differ only by case, a space or a control character are differe
     listed = editor.get(files)
     expect List.filled_by(listed.int_at("items.size"), i => listed.text_at("items.{i}.name"))
       == names
-    expect desk.merged(editor, "/channels/1") == "News 18:00-19:00"
+    expect desk.merged(editor, channel) == "News 18:00-19:00"
   })
 }
 
 test "a listing's time is read to the microsecond" {
   with_server(() => {
     editor = signed_in("admin")
-    path = "{new_files(editor)}?replace=true"
+    files = new_files(editor, new_channel(editor, "One"))
+    path = "{files}?replace=true"
     replies = ["000", "0000001", "000001"].map(fraction => {
       news = "news,News,2027-03-02T00:00:00.{fraction}Z,2027-03-02T00:30:00Z\n"
       desk.upload(editor, path, [("a.csv", news)])
@@ -540,7 +536,7 @@ test "a listing's time is read to the microsecond" {
 test "a header's cell isn't refused for a line break alone" {
   with_server(() => {
     editor = signed_in("admin")
-    files = new_files(editor)
+    files = new_files(editor, new_channel(editor, "One"))
     text = "id,title,start,end,\"note\nNews,News\",2027-03-02T00:00:00Z,2027-03-02T00:30:00Z,x\n"
     saved = desk.upload_whole(editor, files, [("a.csv", text)])
     expect saved.status() == 201 and saved.int_at("items.0.listing_count") == 0
