@@ -3,7 +3,7 @@ import sql
 import server/db { Schema }
 import server/scenarios
 import server/test_db
-import ./desk { evening, files_of, line, mon, period, signed_in }
+import ./desk { evening, files_of, is_superseded, items_of, line, mon, period, signed_in }
 import ./main
 
 with scenarios
@@ -70,9 +70,8 @@ test "files that an earlier build saved say whether they're superseded, merge an
     editor = signed_in("admin")
     channel = "/channels/1"
     files = files_of(channel, 1)
-    listed = editor.get(files)
-    expect List.filled_by(4, i => listed.json_at("items.{i}.is_superseded"))
-      == ["false", "true", "false", "false"]
+    expect items_of(editor.get(files)).map(file => is_superseded(file))
+      == [false, true, false, false]
 
     shown = "Late\n2026-03-01 23:59-00:00 of 23:59-00:30, News 18:00-00:00 of 18:00-18:00 Mon"
     expect desk.merged(editor, channel) == shown

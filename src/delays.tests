@@ -7,23 +7,13 @@ import server/scenarios { TestClient, anonymous }
 import server/test_db
 import ./database
 import ./desk {
-  add_file, files_of, is_stale, line, merged, mon, new_channel, new_delayed_source, new_source,
-  period, set_delay, signed_in, tue, with_server,
+  add_file, delays_of, files_of, is_stale, line, merged, mon, new_channel, new_delayed_source,
+  new_source, period, set_delay, signed_in, tue, with_server,
 }
 import ./main
 
 with scenarios
 with Keys, keys.KeyChecks = desk.fake_keys()
-
-// Each source's name and delay, in order of rank.
-fn delays_of(editor: TestClient, channel: Str) -> Text {
-  listed = editor.get("{channel}/sources")
-  List
-    .filled_by(listed.int_at("items.size"), i => {
-      "{listed.text_at("items.{i}.name")} {listed.int_at("items.{i}.delay_minutes")}"
-    })
-    .join(", ")
-}
 
 test "a delay shows at the next merge, moves no pin, and can be set back to 0" {
   with_server(() => {

@@ -33,6 +33,19 @@ pub fn new_editor(name: Str) -> TestClient {
 
 pub fn named(name: Str) -> Text { json.object().put("name", name).finish() }
 
+// Returns the items of a list in the reply, each as a reply whose fields can be read.
+pub fn items_of(reply: Reply, list: Str = "items") -> List<Reply> {
+  List.filled_by(reply.int_at("{list}.size"), i => {
+    Reply { end: reply.end, body: reply.json_at("{list}.{i}") }
+  })
+}
+
+// Gets a list, and returns those fields of each item, as in "feed 0, local 60".
+pub fn listed(editor: TestClient, path: Str, fields: [Str]) -> Text {
+  items = items_of(editor.get(path))
+  items.map(item => fields.map(field => item.text_at(field)).join(" ")).join(", ")
+}
+
 // Returns the channel's path.
 pub fn new_channel(editor: TestClient, name: Str) -> Text {
   "/channels/{editor.post("/channels", named(name)).int_at("id")}"
@@ -58,6 +71,11 @@ pub fn new_files(editor: TestClient, channel: Str, source: Str = "feed") -> Text
 pub fn set_delay(editor: TestClient, channel: Str, source_id: Int, delay: Int) -> Reply {
   body = json.object().put("delay_minutes", delay)
   editor.put("{channel}/sources/{source_id}/delay", body.finish())
+}
+
+// Each source's name and delay, in order of rank.
+pub fn delays_of(editor: TestClient, channel: Str) -> Text {
+  listed(editor, "{channel}/sources", ["name", "delay_minutes"])
 }
 
 pub fn rank(editor: TestClient, channel: Str, source_ids: [Int]) -> Reply {
@@ -110,8 +128,10 @@ pub fn upload_parts(editor: TestClient, path: Str, parts: [(List<u8>, Text)]) ->
 pub fn add_file(editor: TestClient, path: Str, name: Str, lines: Str) -> ignorable Reply {
   reply = upload(editor, path, [("{name}", "{lines}")])
   expect reply.status() == 201
-  Reply { ..reply, body: reply.json_at("items.0") }
+  items_of(reply)[0]
 }
+
+pub fn is_superseded(file: Reply) -> Bool { json.decode<Bool>(file.json_at("is_superseded")) }
 
 pub fn is_stale(editor: TestClient, channel: Str) -> Bool {
   json.decode<Bool>(editor.get("{channel}/timeline").json_at("is_stale"))
@@ -129,15 +149,15 @@ pub fn pin(editor: TestClient, channel: Str, title: Str, start: Str, end: Str) -
 // The entries from 18:00 on 2027-03-02 until midnight, each with its start and who won it.
 pub fn evening(editor: TestClient, channel: Str) -> Text {
   shown = editor.get("{channel}/timeline?from=2027-03-02T18:00:00Z&to=2027-03-03T00:00:00Z")
-  List
-    .filled_by(shown.int_at("entries.size"), i => {
-      winner = match shown.text_at("entries.{i}.kind") {
-        "feed" => " ({shown.text_at("entries.{i}.source")})"
+  items_of(shown, "entries")
+    .map(entry => {
+      winner = match entry.text_at("kind") {
+        "feed" => " ({entry.text_at("source")})"
         "pin" => " (pin)"
         else => ""
       }
 
-      "{shown.text_at("entries.{i}.start")[11..16]} {shown.text_at("entries.{i}.title")}{winner}"
+      "{entry.text_at("start")[11..16]} {entry.text_at("title")}{winner}"
     })
     .join(", ")
 }
@@ -152,19 +172,15 @@ pub table day_of(issued: Str) -> Str {
 // Merges, and returns all but the filler. A piece is followed by its whole program's times.
 pub fn merged(editor: TestClient, channel: Str) -> Text {
   expect editor.post("{channel}/merge", "").status() == 200
-  timeline = editor.get("{channel}/timeline")
   var shown = List<Text>()
-  for i in 0..timeline.int_at("entries.size") {
-    if timeline.text_at("entries.{i}.kind") == "no_listing" { continue }
+  for entry in items_of(editor.get("{channel}/timeline"), "entries") {
+    if entry.text_at("kind") == "no_listing" { continue }
 
-    times = ["start", "end", "program_start", "program_end"].map(
-      name => "{timeline.text_at("entries.{i}.{name}")[11..16]}"
-    )
-    var text = "{timeline.text_at("entries.{i}.title")} {times[0]}-{times[1]}"
+    times =
+      ["start", "end", "program_start", "program_end"].map(name => "{entry.text_at(name)[11..16]}")
+    var text = "{entry.text_at("title")} {times[0]}-{times[1]}"
     if times[..2] != times[2..] { text.add(" of {times[2]}-{times[3]}") }
-    if timeline.json_at("entries.{i}").contains(`"issued"`) {
-      text.add(" {day_of(timeline.text_at("entries.{i}.issued"))}")
-    }
+    if entry.body.contains(`"issued"`) { text.add(" {day_of(entry.text_at("issued"))}") }
 
     shown.push(text)
   }

@@ -1,28 +1,18 @@
-import json
 import keys
 import tasks
-import server/scenarios { Reply, TestClient }
+import server/scenarios { TestClient }
 import ./desk {
-  add_file, day_of, files_of, is_stale, line, merged, mon, new_channel, new_files, period,
-  signed_in, tue, wed, with_server,
+  add_file, day_of, files_of, is_stale, is_superseded, items_of, line, merged, mon, new_channel,
+  new_files, period, signed_in, tue, wed, with_server,
 }
 
 with scenarios
 with Keys, keys.KeyChecks = desk.fake_keys()
 
-fn is_superseded(file: Reply) -> Bool { json.decode<Bool>(file.json_at("is_superseded")) }
-
 // The files that say that they're superseded, each with its issue time.
 fn superseded(editor: TestClient, files: Str) -> Text {
-  listed = editor.get(files)
-  var found = List<Text>()
-  for i in 0..listed.int_at("items.size") {
-    if listed.json_at("items.{i}.is_superseded") != "false" {
-      found.push("{listed.text_at("items.{i}.name")} {day_of(listed.text_at("items.{i}.issued"))}")
-    }
-  }
-
-  found.join(", ")
+  found = items_of(editor.get(files)).filter(file => is_superseded(file))
+  found.map(file => "{file.text_at("name")} {day_of(file.text_at("issued"))}").join(", ")
 }
 
 test "a reissue drops the quiz, in either order, and removing it brings the quiz back" {
@@ -292,9 +282,7 @@ test "a dated file is superseded by its period, and an undated one by its listin
     add_file(editor, files, "week.csv", news)
     add_file(editor, "{files}?issued={tue}{period("18:00", "19:00")}", "week.csv", "")
 
-    listed = editor.get(files)
-    expect List.filled_by(3, i => listed.json_at("items.{i}.is_superseded"))
-      == ["false", "true", "false"]
+    expect items_of(editor.get(files)).map(file => is_superseded(file)) == [false, true, false]
     expect editor.post("{channel}/merge", "").body == `{"entry_count":1,"no_listing_minutes":40320}`
   })
 }

@@ -7,8 +7,7 @@ with scenarios
 with Keys, keys.KeyChecks = desk.fake_keys()
 
 fn ranking_of(editor: TestClient, channel: Str) -> Text {
-  ranked = json.decode<Ranked>(editor.get("{channel}/sources").body)
-  ranked.items.map(source => "{source.rank} {source.name}").join(", ")
+  desk.listed(editor, "{channel}/sources", ["rank", "name"])
 }
 
 test "a new source comes last, and editors reorder and remove sources" {

@@ -3,8 +3,8 @@ import tasks
 import server/scenarios { TestClient }
 import server/test_db
 import ./desk {
-  add_file, evening, files_of, is_stale, line, mon, new_channel, new_files, new_source, period,
-  signed_in, tue, with_server,
+  add_file, evening, files_of, is_stale, items_of, line, mon, new_channel, new_files, new_source,
+  period, signed_in, tue, with_server,
 }
 
 with scenarios
@@ -283,8 +283,7 @@ test "a name with a double quote or a backslash gets 400, however the form write
     }
 
     before = editor.get(files)
-    expect List.filled_by(before.int_at("items.size"), i => before.text_at("items.{i}.name"))
-      == plain
+    expect items_of(before).map(file => file.text_at("name")) == plain
 
     dispositions = [`a%22b.csv`, `a\"b.csv`, `a\\b.csv`, `a\b.csv`].map(name => named_part(name))
       + [`a%22b.csv`, `a%5Cb.csv`].map(name => concat(["; filename*=UTF-8''{name}"]))
@@ -363,16 +362,6 @@ test "a file is reached only through its own channel and source" {
   })
 }
 
-// The first source's files, each with its count of listings.
-fn file_list(editor: TestClient, channel: Str) -> Text {
-  listed = editor.get(files_of(channel, 1))
-  List
-    .filled_by(listed.int_at("items.size"), i => {
-      "{listed.text_at("items.{i}.name")} has {listed.int_at("items.{i}.listing_count")}"
-    })
-    .join(", ")
-}
-
 fn channel_with_two_files(editor: TestClient) -> Text {
   channel = new_channel(editor, "One")
   files = new_files(editor, channel)
@@ -398,12 +387,13 @@ test "whatever fails, an upload that replaces files is saved whole or not at all
     expect is_saved or reply.end is not :status(201)
     expect not is_saved or reply.end is not :status(400..=499)
     expect editor.post("{channel}/merge", "").status() == 200
+    counts = desk.listed(editor, files_of(channel, 1), ["name", "listing_count"])
     if is_saved {
-      expect file_list(editor, channel) == "a.csv has 2, b.csv has 1"
+      expect counts == "a.csv 2, b.csv 1"
       expect evening(editor, channel)
         == "18:00 Quiz (feed), 18:30 Talk (feed), 19:00 Match (feed), 20:00 No listing"
     } else {
-      expect file_list(editor, channel) == "a.csv has 1, b.csv has 1"
+      expect counts == "a.csv 1, b.csv 1"
       expect evening(editor, channel) == "18:00 News (feed), 19:00 Film (feed), 21:00 No listing"
     }
   })
@@ -511,9 +501,7 @@ test "names that differ only by case, a space or a control character are differe
       expect desk.upload_parts(editor, "{files}?replace=true", [sent]).status() == 201
     }
 
-    listed = editor.get(files)
-    expect List.filled_by(listed.int_at("items.size"), i => listed.text_at("items.{i}.name"))
-      == names
+    expect items_of(editor.get(files)).map(file => file.text_at("name")) == names
     expect desk.merged(editor, channel) == "News 18:00-19:00"
   })
 }
