@@ -2,7 +2,6 @@ import keys
 import tasks
 import server/db { Db }
 import server/scenarios { Reply, TestClient, kill, start, wait }
-import server/test_db
 import ./desk { add_file, files_of, new_channel, new_editor, new_files, signed_in, with_server }
 
 with scenarios
@@ -23,9 +22,7 @@ test "channels are added and listed, each with a name of its own" {
 // Runs `meanwhile` with the first channels locked, as they are while other copies of the server
 // merge them.
 fn with_channels_locked(count: Int, meanwhile: fn()) {
-  var other_copy = test_db.of_scene()
-  other_copy.idle_transaction_timeout = none
-  with db.Pool = db.new_pool(), Db = other_copy {
+  with db.Pool = db.new_pool(), Db = desk.second_connection() {
     db.transaction_no_retry(tx => {
       for id in 1..=count { _ = lock(edit tx, id) }
       meanwhile()
@@ -38,9 +35,7 @@ fn with_channels_locked(count: Int, meanwhile: fn()) {
 // Changes the first channel and then stalls for ten minutes, as a frozen copy does whose
 // transaction isn't idle. Returns whether the change was saved.
 fn stall_in_a_change(is_by_server: Bool) -> Bool {
-  var other_copy = test_db.of_scene()
-  other_copy.idle_transaction_timeout = none
-  with db.Pool = db.new_pool(), Db = other_copy {
+  with db.Pool = db.new_pool(), Db = desk.second_connection() {
     db.transaction_no_retry(tx => {
       channel = if is_by_server { lock(edit tx, 1) } else { Locked { id: 1, revision: 0 } }
       mark_stale(edit tx, channel)

@@ -3,7 +3,8 @@
 import json
 import keys { FakeKeys }
 import multipart
-import server/db { Schema }
+import sql
+import server/db { Db, Schema }
 import server/scenarios { Reply, TestClient, anonymous, as_user }
 import server/test_db
 import ./database
@@ -16,6 +17,21 @@ pub const settings: [Str] = ["ADMIN_NAME=admin", "ADMIN_PASSWORD=admin's passwor
 
 pub fn with_server(scene: fn()) {
   test_db.run(main.main, database.Migrations.steps, settings: settings, scene)
+}
+
+// The server's database, as another copy or an operator reaches it. Its transactions may be idle
+// for any length of time. The caller writes the `with`, since one here wouldn't reach its closures.
+pub fn second_connection() -> db.Database {
+  var connection = test_db.of_scene()
+  connection.idle_transaction_timeout = none
+  connection
+}
+
+// Runs a statement without going through the server.
+pub fn execute(statement: sql.Statement) {
+  with db.Pool = db.new_pool(), Db = second_connection() {
+    _ = db.execute(statement) catch e { panic("{e}") }
+  }
 }
 
 pub fn login_of(name: Str) -> Text {

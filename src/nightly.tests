@@ -1,7 +1,5 @@
 import keys
-import server/db { Db }
 import server/scenarios { TestClient, becomes_true, day, kill, start, wait }
-import server/test_db
 import ./desk { add_file, evening, line, new_channel, new_files, pin, signed_in, with_server }
 
 with scenarios
@@ -56,23 +54,17 @@ test "a merge that fails holds up no other, and is tried again after a restart" 
   with_server(() => {
     editor = signed_in("admin")
     (broken, other) = (new_channel(editor, "One"), new_channel(editor, "Two"))
-    with db.Pool = db.new_pool(), Db = test_db.of_scene() {
-      _ = db.execute(
-        "alter table timeline add constraint broken check (channel_id <> 1) not valid"
-      ) catch e {
-        panic("{e}")
-      }
+    desk.execute("alter table timeline add constraint broken check (channel_id <> 1) not valid")
 
-      restart_after(until_night)
-      expect becomes_true(1m, () => starts_on(editor, other, "2027-03-02"))
-      wait(10s)
-      expect starts_on(editor, broken, "2027-03-01")
-      expect editor.get("{broken}/timeline").text_at("entries.0.start") == "2027-03-01T00:00:00Z"
+    restart_after(until_night)
+    expect becomes_true(1m, () => starts_on(editor, other, "2027-03-02"))
+    wait(10s)
+    expect starts_on(editor, broken, "2027-03-01")
+    expect editor.get("{broken}/timeline").text_at("entries.0.start") == "2027-03-01T00:00:00Z"
 
-      kill()
-      _ = db.execute("alter table timeline drop constraint broken") catch e { panic("{e}") }
-      start([])
-      expect becomes_true(2m, () => starts_on(editor, broken, "2027-03-02"))
-    }
+    kill()
+    desk.execute("alter table timeline drop constraint broken")
+    start([])
+    expect becomes_true(2m, () => starts_on(editor, broken, "2027-03-02"))
   })
 }

@@ -1,8 +1,6 @@
 import keys
 import tasks
-import server/db { Db }
 import server/scenarios { TestClient }
-import server/test_db
 import ./desk {
   add_file, evening, files_of, is_stale, line, new_channel, new_files, pin, signed_in, with_server,
 }
@@ -79,14 +77,10 @@ test "a merge that would hide a pin saves nothing, until one of the pins is remo
     channel = channel_with_film(editor)
     id = pin(editor, channel, "Flash", "19:00", "19:10").int_at("id")
     before = evening(editor, channel)
-    with db.Pool = db.new_pool(), Db = test_db.of_scene() {
-      _ = db.execute("""
-        insert into pin (channel_id, title, start_minute, end_minute)
-        select channel_id, 'Clash', start_minute + 5, end_minute + 5 from pin
-        """) catch e {
-        panic("{e}")
-      }
-    }
+    desk.execute("""
+      insert into pin (channel_id, title, start_minute, end_minute)
+      select channel_id, 'Clash', start_minute + 5, end_minute + 5 from pin
+      """)
 
     expect editor.post("{channel}/merge", "").status() == 500
     expect evening(editor, channel) == before
