@@ -181,52 +181,6 @@ test "when editors send issues at once, each is saved once and no merge shows pa
   })
 }
 
-const whole_day: Str = "&from=2027-03-02T00:00:00Z&to=2027-03-03T00:00:00Z"
-
-test "a reissue for one day is refused if a listing ends a year late, unless it has no from and to" {
-  with_server(() => {
-    editor = signed_in("admin")
-    channel = new_channel(editor, "One")
-    files = new_files(editor, channel)
-    quiz = "quiz,Quiz,2027-03-04T18:00:00Z,2027-03-04T19:00:00Z\n"
-    add_file(editor, "{files}?issued={mon}", "week.csv", line("Film", "18:00", "20:00") + quiz)
-
-    mistyped = ("day.csv", "news,News,2027-03-02T18:00:00Z,2028-03-02T19:00:00Z\n")
-    refused = desk.upload(editor, "{files}?issued={tue}{whole_day}", [mistyped])
-    expect refused.status() == 400
-    expect refused.text_at("message")
-      == "day.csv: end: can't be more than 12 hours after to, on line 2"
-    expect merged(editor, channel) == "Film 18:00-20:00 Mon, Quiz 18:00-19:00 Mon"
-    expect desk.upload(editor, "{files}?issued={tue}", [mistyped]).status() == 201
-  })
-}
-
-test "a listing can stick out of from and to by 12 hours, and not by a minute more" {
-  with_server(() => {
-    editor = signed_in("admin")
-    files = new_files(editor, new_channel(editor, "One"))
-    path = "{files}?issued={mon}{whole_day}"
-    late = "late,Late,2027-03-02T23:00:00Z,2027-03-03T12:00:00Z\n"
-    early = "early,Early,2027-03-01T12:00:00Z,2027-03-02T01:00:00Z\n"
-
-    too_late =
-      desk.upload(editor, path, [("a.csv", early), ("b.csv", late.replace("12:00", "12:01"))])
-    expect too_late.status() == 400
-    expect too_late.text_at("message")
-      == "b.csv: end: can't be more than 12 hours after to, on line 2"
-    too_early = desk.upload(editor, path, [("a.csv", late + early.replace("12:00", "11:59"))])
-    expect too_early.status() == 400
-    expect too_early.text_at("message")
-      == "a.csv: start: can't be more than 12 hours before from, on line 3"
-    expect editor.get(files).int_at("items.size") == 0
-
-    saved = desk.upload(editor, path, [("a.csv", early), ("b.csv", late)])
-    expect saved.status() == 201
-    expect saved.text_at("items.0.from") == "2027-03-01T12:00:00Z"
-    expect saved.text_at("items.1.to") == "2027-03-03T12:00:00Z"
-  })
-}
-
 test "an undated correction that can never show says that it's superseded" {
   with_server(() => {
     editor = signed_in("admin")

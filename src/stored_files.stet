@@ -84,13 +84,13 @@ pub fn save(edit tx: Tx, source: Source, files: [NewFile], may_replace: Bool) ->
         """)
     }
 
-    saved.push(add_file(edit tx, source.id, file))
+    saved.push(insert_file(edit tx, source.id, file))
   }
 
   saved
 }
 
-fn add_file(edit tx: Tx, source_id: Int, file: NewFile) -> FileRow {
+fn insert_file(edit tx: Tx, source_id: Int, file: NewFile) -> FileRow {
   listed = minutes.enclosing(file.listings.map(listing => listing.span))
   added = tx.execute_one<FileRow>("""
     insert into {Files.rows()} (

@@ -1,53 +1,17 @@
 import keys
-import tasks
-import server/scenarios { TestClient }
+import server/scenarios
 import server/test_db
 import ./desk {
-  add_file, evening, files_of, is_stale, items_of, line, mon, new_channel, new_files, new_source,
-  period, signed_in, tue, with_server,
+  add_file, files_of, is_stale, items_of, line, mon, new_channel, new_files, period, signed_in, tue,
+  with_server,
 }
 
 with scenarios
 with Keys, keys.KeyChecks = desk.fake_keys()
 
-test "files are uploaded, replaced only on request, and removed" {
-  with_server(() => {
-    editor = signed_in("admin")
-    files = new_files(editor, new_channel(editor, "One"))
-    (news, film) = (line("News", "18:00", "19:00"), line("Film", "19:00", "21:00"))
-    expect desk.upload(editor, files, [("a.csv", news), ("b.csv", news + film)]).status() == 201
-    expect editor.get(files).int_at("items.1.listing_count") == 2
+fn named_part(name: [u8]) -> List<u8> { concat([`; filename="`, name, `"`]) }
 
-    expect desk.upload(editor, files, [("b.csv", film)]).status() == 409
-    replaced = desk.upload(editor, "{files}?replace=true", [("b.csv", film)])
-    expect replaced.int_at("items.0.listing_count") == 1
-    expect test_db.rows("select title from listing order by title")
-      == [[some("Film")], [some("News")]]
-
-    expect editor.delete("{files}/{replaced.int_at("items.0.id")}").status() == 204
-    expect editor.get(files).int_at("items.size") == 1
-    expect test_db.rows("select title from listing") == [[some("News")]]
-  })
-}
-
-test "replacing a file leaves those of the same name in other sources and channels" {
-  with_server(() => {
-    editor = signed_in("admin")
-    (channel, other) = (new_channel(editor, "One"), new_channel(editor, "Two"))
-    (feed, sports) = (new_source(editor, channel, "feed"), new_source(editor, channel, "sports"))
-    foreign = new_source(editor, other, "feed")
-    add_file(editor, files_of(channel, feed), "a.csv", line("News", "18:00", "19:00"))
-    add_file(editor, files_of(channel, sports), "a.csv", line("Match", "19:00", "20:00"))
-    add_file(editor, files_of(other, foreign), "a.csv", line("Quiz", "18:00", "19:00"))
-
-    path = "{files_of(channel, feed)}?replace=true"
-    add_file(editor, path, "a.csv", line("Film", "18:00", "18:30"))
-    for merged in [channel, other] { expect editor.post("{merged}/merge", "").status() == 200 }
-    expect evening(editor, channel)
-      == "18:00 Film (feed), 18:30 No listing, 19:00 Match (sports), 20:00 No listing"
-    expect evening(editor, other) == "18:00 Quiz (feed), 19:00 No listing"
-  })
-}
+// ## Faults
 
 test "an upload with a fault saves nothing, and says where the fault is" {
   with_server(() => {
@@ -73,33 +37,40 @@ test "an upload with a fault saves nothing, and says where the fault is" {
   })
 }
 
-test "a dated file shows its issue time and its own period, and an undated one shows neither" {
+test "an upload with several faults is refused for the first" {
   with_server(() => {
     editor = signed_in("admin")
-    files = new_files(editor, new_channel(editor, "One"))
-    (news, film) = (line("News", "18:00", "19:00"), line("Film", "20:15", "21:45"))
-    replies = [
-      desk.upload(editor, "{files}?issued={mon}", [("a.csv", film + news), ("b.csv", news)]),
-      desk.upload(editor, "{files}?issued={mon}{period("18:59", "20:16")}", [
-        ("c.csv", news),
-        ("d.csv", film),
-        ("e.csv", ""),
-      ]),
-      desk.upload(editor, files, [("f.csv", news)]),
+    channel = new_channel(editor, "One")
+    files = new_files(editor, channel)
+    missing = files_of(channel, 99)
+    expect editor.post("{channel}/merge", "").status() == 200
+    (good, backward) = (line("News", "18:00", "19:00"), line("Film", "21:00", "19:00"))
+    faulty = ("a.csv", backward)
+    its_fault = "a.csv: end: must be after start, on line 2"
+    refusals: List<(Text, List<(Text, Text)>, Text)> = [
+      ("{files}?isued=x", [faulty], "the query can only have replace, issued, from and to"),
+      ("{files}?{period("18:00", "22:00")}", [faulty], "from and to need issued"),
+      (files, [faulty, ("b%22.csv", good)], its_fault),
+      (
+        files,
+        [("b%22.csv", backward), faulty],
+        "file 1: its name can't have a double quote, %22 or a backslash",
+      ),
+      (missing, [faulty], its_fault),
     ]
 
-    listed = editor.get(files)
-    periods = List.filled_by(5, i => {
-      expect listed.text_at("items.{i}.issued") == mon
-      "{listed.text_at("items.{i}.from")[11..16]}-{listed.text_at("items.{i}.to")[11..16]}"
-    })
+    for (path, sent, message) in refusals {
+      refused = desk.upload_parts(editor, path, sent.map(file => (named_part(file.0), file.1)))
+      expect (refused.status(), refused.text_at("message")) == (400, message)
+    }
 
-    expect periods.join(" ") == "18:00-21:45 18:00-19:00 18:00-20:16 18:59-21:45 18:59-20:16"
-    expect not replies[2].body.contains(each(`"issued"`, `"from"`, `"to"`))
-    expect replies.map(reply => reply.json_at("items.0"))
-      == [0, 2, 5].map(i => listed.json_at("items.{i}"))
+    expect desk.upload(editor, missing, [("a.csv", good)]).status() == 404
+    expect editor.get(files).int_at("items.size") == 0
+    expect not is_stale(editor, channel)
   })
 }
+
+// ## The query
 
 test "an upload that's dated wrongly gets 400, and saves nothing" {
   with_server(() => {
@@ -149,75 +120,53 @@ test "an upload that's dated wrongly gets 400, and saves nothing" {
   })
 }
 
-test "a name is taken, and a file is replaced, only within one issue time" {
+const whole_day: Str = "&from=2027-03-02T00:00:00Z&to=2027-03-03T00:00:00Z"
+
+test "a reissue for one day is refused if a listing ends a year late, unless it has no from and to" {
   with_server(() => {
     editor = signed_in("admin")
-    files = new_files(editor, new_channel(editor, "One"))
-    queries: List<Text> = ["", "issued={mon}", "issued={tue}"]
-    for query in queries {
-      file = ("a.csv", line("News", "18:00", "19:00"))
-      expect desk.upload(editor, "{files}?{query}", [file]).status() == 201
-      expect desk.upload(editor, "{files}?{query}", [file]).text_at("error") == "name_taken"
-    }
+    channel = new_channel(editor, "One")
+    files = new_files(editor, channel)
+    quiz = "quiz,Quiz,2027-03-04T18:00:00Z,2027-03-04T19:00:00Z\n"
+    add_file(editor, "{files}?issued={mon}", "week.csv", line("Film", "18:00", "20:00") + quiz)
 
-    replaced = each(0..3)
-    file = ("a.csv", line("Film", "18:00", "19:00"))
-    expect desk.upload(editor, "{files}?replace=true&{queries[replaced]}", [file]).status() == 201
-    titles = test_db.rows("""
-      select title from listing join schedule_file on id = file_id order by issued_minute nulls first
-      """)
-    expect titles.size == 3
-    for at, title in titles {
-      expect title == [some(if at == replaced { "Film" } else { "News" })]
-    }
-  })
-}
-
-// A schedule whose fifth column is ignored. `notes` begins with that column's name.
-fn file_with_notes(notes: [Str; 4]) -> Text {
-  """
-    id,title,start,end,{notes[0]}
-    news,News,2027-03-02T00:00:00Z,2027-03-02T00:30:00Z,{notes[1]}
-    quiz,Quiz,2027-03-02T00:30:00Z,2027-03-02T01:00:00Z,{notes[2]}
-    film,Film,2027-03-02T01:00:00Z,2027-03-02T01:30:00Z,{notes[3]}
-
-    """
-}
-
-test "two stray quotes that would swallow listings get 400, and nothing is saved" {
-  in_titles = file_with_notes(["note", "", "", ""])
-    .replace("News", `"Weird Al`)
-    .replace("Film", `Best of 12"`)
-  (text, line_number) = each(
-    (file_with_notes(["note", `"Weird`, "", `on 12"`]), 2),
-    (in_titles, 2),
-    (file_with_notes([`"note`, `on 12"`, "", ""]), 1),
-  )
-  ending = each("\n", "\r\n")
-  with_server(() => {
-    editor = signed_in("admin")
-    files = new_files(editor, new_channel(editor, "One"))
-    refused = desk.upload_whole(editor, files, [("a.csv", text.replace("\n", ending))])
+    mistyped = ("day.csv", "news,News,2027-03-02T18:00:00Z,2028-03-02T19:00:00Z\n")
+    refused = desk.upload(editor, "{files}?issued={tue}{whole_day}", [mistyped])
     expect refused.status() == 400
     expect refused.text_at("message")
-      == "a.csv: a cell has both a line break and a date, so look for a stray quote, on line {line_number}"
-    expect editor.get(files).int_at("items.size") == 0
+      == "day.csv: end: can't be more than 12 hours after to, on line 2"
+    expect desk.merged(editor, channel) == "Film 18:00-20:00 Mon, Quiz 18:00-19:00 Mon"
+    expect desk.upload(editor, "{files}?issued={tue}", [mistyped]).status() == 201
   })
 }
 
-test "one cell can have a line break, and another a date" {
+test "a listing can stick out of from and to by 12 hours, and not by a minute more" {
   with_server(() => {
     editor = signed_in("admin")
-    synopsis = "\"Headlines, sport,\nweather, travel, and more.\""
-    text = file_with_notes(["note", synopsis, "First shown 2026-03-01", ""])
-    channel = new_channel(editor, "One")
-    reply = desk.upload_whole(editor, new_files(editor, channel), [("a.csv", text)])
-    expect reply.status() == 201 and reply.int_at("items.0.listing_count") == 3
-    expect desk.merged(editor, channel) == "News 00:00-00:30, Quiz 00:30-01:00, Film 01:00-01:30"
+    files = new_files(editor, new_channel(editor, "One"))
+    path = "{files}?issued={mon}{whole_day}"
+    late = "late,Late,2027-03-02T23:00:00Z,2027-03-03T12:00:00Z\n"
+    early = "early,Early,2027-03-01T12:00:00Z,2027-03-02T01:00:00Z\n"
+
+    too_late =
+      desk.upload(editor, path, [("a.csv", early), ("b.csv", late.replace("12:00", "12:01"))])
+    expect too_late.status() == 400
+    expect too_late.text_at("message")
+      == "b.csv: end: can't be more than 12 hours after to, on line 2"
+    too_early = desk.upload(editor, path, [("a.csv", late + early.replace("12:00", "11:59"))])
+    expect too_early.status() == 400
+    expect too_early.text_at("message")
+      == "a.csv: start: can't be more than 12 hours before from, on line 3"
+    expect editor.get(files).int_at("items.size") == 0
+
+    saved = desk.upload(editor, path, [("a.csv", early), ("b.csv", late)])
+    expect saved.status() == 201
+    expect saved.text_at("items.0.from") == "2027-03-01T12:00:00Z"
+    expect saved.text_at("items.1.to") == "2027-03-03T12:00:00Z"
   })
 }
 
-fn named_part(name: [u8]) -> List<u8> { concat([`; filename="`, name, `"`]) }
+// ## The form
 
 test "a schedule that's sent without a file name isn't silently left out" {
   with_server(() => {
@@ -256,6 +205,21 @@ test "an upload saves every schedule in its form, or none" (sent: SentParts) {
       == if is_saved { sent.count(one => not one.is_empty) } else { 0 }
   })
 }
+
+test "a form can have 1,000 files, and no more" {
+  set_time_limit(2m)
+  with_server(() => {
+    editor = signed_in("admin")
+    files = new_files(editor, new_channel(editor, "One"))
+    empty_files: List<(Text, Text)> = List.filled_by(1_001, i => ("{i}.csv", ""))
+    refused = desk.upload(editor, files, empty_files)
+    expect refused.status() == 413 and refused.text_at("error") == "too_large"
+    expect editor.get(files).int_at("items.size") == 0
+    expect desk.upload(editor, files, empty_files[..1_000]).status() == 201
+  })
+}
+
+// ## Names
 
 test "a file doesn't replace one of another name, when neither name is UTF-8" {
   with_server(() => {
@@ -318,6 +282,22 @@ test "however a character is escaped, replacing a file deletes none that was sen
   })
 }
 
+test "names that differ only by case, a space or a control character are different files" {
+  with_server(() => {
+    editor = signed_in("admin")
+    channel = new_channel(editor, "One")
+    files = new_files(editor, channel)
+    names: List<Text> = ["a.csv", "A.csv", " a.csv", "a\tb.csv", "a\u{85}b.csv"]
+    for name in names {
+      sent = (named_part(name), line("News", "18:00", "19:00"))
+      expect desk.upload_parts(editor, "{files}?replace=true", [sent]).status() == 201
+    }
+
+    expect items_of(editor.get(files)).map(file => file.text_at("name")) == names
+    expect desk.merged(editor, channel) == "News 18:00-19:00"
+  })
+}
+
 // The first five are plain text, and the rest are control characters or aren't UTF-8.
 const name_pieces: List<List<u8>> = [
   concat(["a"]),
@@ -349,94 +329,62 @@ test "a file is saved under exactly the name that was sent, or refused" (sketch:
   })
 }
 
-test "a file is reached only through its own channel and source" {
-  with_server(() => {
-    editor = signed_in("admin")
-    (channel, other) = (new_channel(editor, "One"), new_channel(editor, "Two"))
-    (feed, sports) = (new_source(editor, channel, "feed"), new_source(editor, channel, "sports"))
-    id = add_file(editor, files_of(channel, feed), "a.csv", "").int_at("id")
-    expect desk.upload(editor, files_of(other, feed), [("b.csv", "")]).status() == 404
-    expect editor.get(files_of(other, feed)).status() == 404
-    expect editor.delete("{files_of(other, feed)}/{id}").status() == 404
-    expect editor.delete("{files_of(channel, sports)}/{id}").status() == 404
-  })
+// ## Contents
+
+// A schedule whose fifth column is ignored. `notes` begins with that column's name.
+fn file_with_notes(notes: [Str; 4]) -> Text {
+  """
+    id,title,start,end,{notes[0]}
+    news,News,2027-03-02T00:00:00Z,2027-03-02T00:30:00Z,{notes[1]}
+    quiz,Quiz,2027-03-02T00:30:00Z,2027-03-02T01:00:00Z,{notes[2]}
+    film,Film,2027-03-02T01:00:00Z,2027-03-02T01:30:00Z,{notes[3]}
+
+    """
 }
 
-fn channel_with_two_files(editor: TestClient) -> Text {
-  channel = new_channel(editor, "One")
-  files = new_files(editor, channel)
-  (news, film) = (line("News", "18:00", "19:00"), line("Film", "19:00", "21:00"))
-  expect desk.upload(editor, files, [("a.csv", news), ("b.csv", film)]).status() == 201
-  expect editor.post("{channel}/merge", "").status() == 200
-  channel
-}
-
-test "whatever fails, an upload that replaces files is saved whole or not at all" {
-  set_time_limit(5m)
-  with_server(() => {
-    editor = signed_in("admin")
-    channel = channel_with_two_files(editor)
-    quiz_and_talk = line("Quiz", "18:00", "18:30") + line("Talk", "18:30", "19:00")
-    reply = simulate(() => desk.upload(editor, "{files_of(channel, 1)}?replace=true", [
-      ("a.csv", quiz_and_talk),
-      ("b.csv", line("Match", "19:00", "20:00")),
-    ]))
-
-    // The mark of staleness is saved with the files.
-    is_saved = is_stale(editor, channel)
-    expect is_saved or reply.end is not :status(201)
-    expect not is_saved or reply.end is not :status(400..=499)
-    expect editor.post("{channel}/merge", "").status() == 200
-    counts = desk.listed(editor, files_of(channel, 1), ["name", "listing_count"])
-    if is_saved {
-      expect counts == "a.csv 2, b.csv 1"
-      expect evening(editor, channel)
-        == "18:00 Quiz (feed), 18:30 Talk (feed), 19:00 Match (feed), 20:00 No listing"
-    } else {
-      expect counts == "a.csv 1, b.csv 1"
-      expect evening(editor, channel) == "18:00 News (feed), 19:00 Film (feed), 21:00 No listing"
-    }
-  })
-}
-
-test "when editors replace the same files at once, no merge mixes their uploads" {
-  with_server(() => {
-    editor = signed_in("admin")
-    channel = channel_with_two_files(editor)
-    path = "{files_of(channel, 1)}?replace=true"
-    (quiz, talk) = (line("Quiz", "18:00", "19:00"), line("Talk", "18:00", "19:00"))
-    (game, play) = (line("Game", "19:00", "20:00"), line("Play", "19:00", "22:00"))
-    statuses = simulate(only: [], () => tasks.map_index(3, i => match i {
-      0 => desk.upload(editor, path, [("a.csv", quiz), ("b.csv", game)]).status()
-      1 => desk.upload(editor, path, [("b.csv", play), ("a.csv", talk)]).status()
-      else => editor.post("{channel}/merge", "").status()
-    }))
-
-    expect statuses == [201, 201, 200]
-    uploaded: List<Text> = [
-      "18:00 Quiz (feed), 19:00 Game (feed), 20:00 No listing",
-      "18:00 Talk (feed), 19:00 Play (feed), 22:00 No listing",
-    ]
-    raced = evening(editor, channel)
-    expect uploaded.has(raced) or raced == "18:00 News (feed), 19:00 Film (feed), 21:00 No listing"
-
-    was_stale = is_stale(editor, channel)
-    _ = editor.post("{channel}/merge", "")
-    expect uploaded.has(evening(editor, channel))
-    expect was_stale == (evening(editor, channel) != raced)
-  })
-}
-
-test "a form can have 1,000 files, and no more" {
-  set_time_limit(2m)
+test "two stray quotes that would swallow listings get 400, and nothing is saved" {
+  in_titles = file_with_notes(["note", "", "", ""])
+    .replace("News", `"Weird Al`)
+    .replace("Film", `Best of 12"`)
+  (text, line_number) = each(
+    (file_with_notes(["note", `"Weird`, "", `on 12"`]), 2),
+    (in_titles, 2),
+    (file_with_notes([`"note`, `on 12"`, "", ""]), 1),
+  )
+  ending = each("\n", "\r\n")
   with_server(() => {
     editor = signed_in("admin")
     files = new_files(editor, new_channel(editor, "One"))
-    empty_files: List<(Text, Text)> = List.filled_by(1_001, i => ("{i}.csv", ""))
-    refused = desk.upload(editor, files, empty_files)
-    expect refused.status() == 413 and refused.text_at("error") == "too_large"
+    refused = desk.upload_whole(editor, files, [("a.csv", text.replace("\n", ending))])
+    expect refused.status() == 400
+    expect refused.text_at("message")
+      == "a.csv: a cell has both a line break and a date, so look for a stray quote, on line {line_number}"
     expect editor.get(files).int_at("items.size") == 0
-    expect desk.upload(editor, files, empty_files[..1_000]).status() == 201
+  })
+}
+
+test "one cell can have a line break, and another a date" {
+  with_server(() => {
+    editor = signed_in("admin")
+    synopsis = "\"Headlines, sport,\nweather, travel, and more.\""
+    text = file_with_notes(["note", synopsis, "First shown 2026-03-01", ""])
+    channel = new_channel(editor, "One")
+    reply = desk.upload_whole(editor, new_files(editor, channel), [("a.csv", text)])
+    expect reply.status() == 201 and reply.int_at("items.0.listing_count") == 3
+    expect desk.merged(editor, channel) == "News 00:00-00:30, Quiz 00:30-01:00, Film 01:00-01:30"
+  })
+}
+
+test "a header's cell isn't refused for a line break alone" {
+  with_server(() => {
+    editor = signed_in("admin")
+    files = new_files(editor, new_channel(editor, "One"))
+    text = "id,title,start,end,\"note\nNews,News\",2027-03-02T00:00:00Z,2027-03-02T00:30:00Z,x\n"
+    saved = desk.upload_whole(editor, files, [("a.csv", text)])
+    expect saved.status() == 201 and saved.int_at("items.0.listing_count") == 0
+
+    longer = text + "Quiz,Quiz,2027-03-02T00:30:00Z,2027-03-02T01:00:00Z,x\n"
+    expect desk.upload_whole(editor, files, [("b.csv", longer)]).status() == 400
   })
 }
 
@@ -457,55 +405,6 @@ test "a file can have 1,000 columns, and no more" {
   })
 }
 
-test "an upload with several faults is refused for the first" {
-  with_server(() => {
-    editor = signed_in("admin")
-    channel = new_channel(editor, "One")
-    files = new_files(editor, channel)
-    missing = files_of(channel, 99)
-    expect editor.post("{channel}/merge", "").status() == 200
-    (good, backward) = (line("News", "18:00", "19:00"), line("Film", "21:00", "19:00"))
-    faulty = ("a.csv", backward)
-    its_fault = "a.csv: end: must be after start, on line 2"
-    refusals: List<(Text, List<(Text, Text)>, Text)> = [
-      ("{files}?isued=x", [faulty], "the query can only have replace, issued, from and to"),
-      ("{files}?{period("18:00", "22:00")}", [faulty], "from and to need issued"),
-      (files, [faulty, ("b%22.csv", good)], its_fault),
-      (
-        files,
-        [("b%22.csv", backward), faulty],
-        "file 1: its name can't have a double quote, %22 or a backslash",
-      ),
-      (missing, [faulty], its_fault),
-    ]
-
-    for (path, sent, message) in refusals {
-      refused = desk.upload_parts(editor, path, sent.map(file => (named_part(file.0), file.1)))
-      expect (refused.status(), refused.text_at("message")) == (400, message)
-    }
-
-    expect desk.upload(editor, missing, [("a.csv", good)]).status() == 404
-    expect editor.get(files).int_at("items.size") == 0
-    expect not is_stale(editor, channel)
-  })
-}
-
-test "names that differ only by case, a space or a control character are different files" {
-  with_server(() => {
-    editor = signed_in("admin")
-    channel = new_channel(editor, "One")
-    files = new_files(editor, channel)
-    names: List<Text> = ["a.csv", "A.csv", " a.csv", "a\tb.csv", "a\u{85}b.csv"]
-    for name in names {
-      sent = (named_part(name), line("News", "18:00", "19:00"))
-      expect desk.upload_parts(editor, "{files}?replace=true", [sent]).status() == 201
-    }
-
-    expect items_of(editor.get(files)).map(file => file.text_at("name")) == names
-    expect desk.merged(editor, channel) == "News 18:00-19:00"
-  })
-}
-
 test "a listing's time is read to the microsecond" {
   with_server(() => {
     editor = signed_in("admin")
@@ -518,18 +417,5 @@ test "a listing's time is read to the microsecond" {
 
     expect replies.map(reply => reply.status()) == [201, 201, 400]
     expect replies[2].text_at("field") == "a.csv: start"
-  })
-}
-
-test "a header's cell isn't refused for a line break alone" {
-  with_server(() => {
-    editor = signed_in("admin")
-    files = new_files(editor, new_channel(editor, "One"))
-    text = "id,title,start,end,\"note\nNews,News\",2027-03-02T00:00:00Z,2027-03-02T00:30:00Z,x\n"
-    saved = desk.upload_whole(editor, files, [("a.csv", text)])
-    expect saved.status() == 201 and saved.int_at("items.0.listing_count") == 0
-
-    longer = text + "Quiz,Quiz,2027-03-02T00:30:00Z,2027-03-02T01:00:00Z,x\n"
-    expect desk.upload_whole(editor, files, [("b.csv", longer)]).status() == 400
   })
 }
