@@ -1,7 +1,7 @@
 import keys
 import tasks
 import server/db { Db }
-import server/scenarios { Reply, TestClient, kill, start, wait }
+import server/scenarios { Reply, TestClient, wait }
 import ./desk { add_file, files_of, new_channel, new_editor, new_files, signed_in, with_server }
 
 with scenarios
@@ -33,8 +33,9 @@ fn with_channels_locked(count: Int, meanwhile: fn()) {
 }
 
 // Changes the first channel and then stalls for ten minutes, as a frozen copy does whose
-// transaction isn't idle. Returns whether the change was saved.
-fn stall_in_a_change(is_by_server: Bool) -> Bool {
+// transaction isn't idle. Returns whether the change was saved. It's for stalls.tests, which can't
+// call `lock` itself.
+pub fn stall_in_a_change(is_by_server: Bool) -> Bool {
   with db.Pool = db.new_pool(), Db = desk.second_connection() {
     db.transaction_no_retry(tx => {
       channel = if is_by_server { lock(edit tx, 1) } else { Locked { id: 1, revision: 0 } }
@@ -46,38 +47,6 @@ fn stall_in_a_change(is_by_server: Bool) -> Bool {
   }
 
   true
-}
-
-test "a change that has stalled keeps its channel for two minutes, and then saves nothing" {
-  (begins_after, restarts) = (each(0s, 50s, 119s), each(false, true))
-  with_server(() => {
-    editor = signed_in("admin")
-    channel = new_channel(editor, "One")
-    wait(begins_after)
-    (is_saved, _) = tasks.all(
-      () => stall_in_a_change(is_by_server: true),
-      () => {
-        began = Clock.now()
-        wait(110s)
-        if restarts {
-          kill()
-          start([])
-        }
-
-        expect editor.post("{channel}/sources", desk.named("feed")).status() == 201
-        expect 119s <= Clock.now() - began <= 123s
-      },
-    )
-
-    expect not is_saved and editor.get("/channels").int_at("items.0.revision") == 1
-  })
-}
-
-test "a long transaction that isn't the server's, such as an operator's, is left alone" {
-  with_server(() => {
-    _ = new_channel(signed_in("admin"), "One")
-    expect stall_in_a_change(is_by_server: false)
-  })
 }
 
 test "merges that are waiting for one channel don't hold up another" {
