@@ -4,6 +4,7 @@ import json
 import keys { FakeKeys }
 import multipart
 import sql
+import time
 import server/db { Db, Schema }
 import server/scenarios { Reply, TestClient, anonymous, as_user }
 import server/test_db
@@ -102,6 +103,18 @@ pub fn rank(editor: TestClient, channel: Str, source_ids: [Int]) -> Reply {
 pub fn line(title: Str, start: Str, end: Str) -> Text {
   "{title.lower_ascii()},{title},2027-03-02T{start}:00Z,2027-03-02T{end}:00Z\n"
 }
+
+// The number that the tables store for a time.
+pub fn minute_of(text: Str) -> Int {
+  (time.parse(text) else panic("{text} isn't a time")).seconds() / 60
+}
+
+// The same, for a time on 2027-03-02.
+pub fn minute_at(clock: Str) -> Int { minute_of("2027-03-02T{clock}:00Z") }
+
+// The edges of the first window.
+pub const window_start = minute_of("2027-03-01T00:00:00Z")
+pub const window_end = minute_of("2027-03-29T00:00:00Z")
 
 // Three past issue times, in order.
 pub const mon: Str = "2027-02-22T06:00:00Z"

@@ -5,26 +5,33 @@ import server/db { Schema }
 import server/scenarios
 import server/test_db
 import ./database
-import ./desk { add_file, delays_of, files_of, line, set_delay, signed_in }
+import ./desk {
+  add_file, delays_of, files_of, line, minute_at, set_delay, signed_in, window_end, window_start,
+}
 import ./main
 
 with scenarios
 with Keys, keys.KeyChecks = desk.fake_keys()
 
 // A channel with two sources, whose first has 99,999 listings that end on 2027-03-02.
-const nearly_full_rows: Sql = """
-  insert into channel (name) values ('One');
-  insert into timeline values (1, 30064320, 30104640, 0, now());
-  insert into timeline_entry values (1, 30064320, 30104640, 'no_listing', 'No listing');
-  insert into source (channel_id, name, rank) values (1, 'feed', 1), (1, 'local', 2);
-  insert into schedule_file (source_id, name, listing_count, first_start_minute, last_end_minute)
-  values (1, 'many.csv', 99999, 30066840, 30067020);
-  insert into listing select 1, 'film', 'Film', 30066840, 30067020 from generate_series(1, 99999)
-  """
+fn nearly_full_rows() -> List<Sql> {
+  (start, end) = (minute_at("18:00"), minute_at("21:00"))
+  [
+    "insert into channel (name) values ('One')",
+    "insert into timeline values (1, {window_start}, {window_end}, 0, now())",
+    "insert into timeline_entry values (1, {window_start}, {window_end}, 'no_listing', 'No listing')",
+    "insert into source (channel_id, name, rank) values (1, 'feed', 1), (1, 'local', 2)",
+    """
+      insert into schedule_file (source_id, name, listing_count, first_start_minute, last_end_minute)
+      values (1, 'many.csv', 99999, {start}, {end})
+      """,
+    "insert into listing select 1, 'film', 'Film', {start}, {end} from generate_series(1, 99999)",
+  ]
+}
 
 fn with_room_for_one(scene: fn()) {
   steps = database.Migrations.steps
-  test_db.run(main.main, steps, settings: desk.settings, inserts: [nearly_full_rows], scene)
+  test_db.run(main.main, steps, settings: desk.settings, inserts: nearly_full_rows(), scene)
 }
 
 const last_night: Str = "late,Late,2027-02-28T23:00:00Z,2027-02-28T23:30:00Z\n"
