@@ -77,16 +77,17 @@ def large_channel(name):
 
 
 def saved(channel, source):
-    return [call("GET", path) for path in [f"{channel}/timeline", f"{source}/files"]]
+    return [call("GET", path) for path in [f"{channel}/timeline", f"{source.path}/files"]]
 
 
 # Has the copy frozen in the change while the block runs.
 @contextlib.contextmanager
 def frozen_in(copy, change, channel, source, point, status):
+    url = copy.server.url
     with ThreadPoolExecutor(1) as pool:
         if point != "after 50 ms":
             copy.freeze_after(*point)
-        reply = pool.submit(change, copy.server.url + channel, copy.server.url + source, status)
+        reply = pool.submit(change, url + channel, source._replace(path=url + source.path), status)
         if point == "after 50 ms":
             time.sleep(0.05)
             copy.freeze()

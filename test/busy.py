@@ -12,12 +12,12 @@ from desk import (
 def edit_in_every_way(name, first):
     channel = new_channel(name)
     source = new_source(channel, "feed")
-    call("PUT", f"{channel}/ranking", {"source_ids": [int(source.rpartition("/")[2])]})
+    call("PUT", f"{channel}/ranking", {"source_ids": [source.id]})
     file = upload(source, "a.csv", [line("f", "Film", first, first + 60)])["items"][0]
     pin = {"title": "Pin", "start": stamp(first), "end": stamp(first + WINDOW)}
     call("DELETE", f"{channel}/pins/{call('POST', f'{channel}/pins', pin, status=201)['id']}", status=204)
-    call("DELETE", f"{source}/files/{file['id']}", status=204)
-    call("DELETE", source, status=204)
+    call("DELETE", f"{source.path}/files/{file['id']}", status=204)
+    call("DELETE", source.path, status=204)
     assert call("POST", f"{channel}/merge") == {"entry_count": 1, "no_listing_minutes": WINDOW}
 
 

@@ -9,7 +9,7 @@ SOURCES = 100
 
 
 def set_delay(source, delay, status=200):
-    return call("PUT", f"{source}/delay", {"delay_minutes": delay}, status=status)
+    return call("PUT", f"{source.path}/delay", {"delay_minutes": delay}, status=status)
 
 
 def merged(channel):

@@ -1,5 +1,6 @@
 # Helpers for the scripts that run the built program.
-import contextlib, datetime, json, os, signal, subprocess, time, urllib.error, urllib.parse, urllib.request
+import collections, contextlib, datetime, json, os, signal, subprocess, time
+import urllib.error, urllib.parse, urllib.request
 
 URL = os.environ["URL"]
 QUOTA, WINDOW, MAX_BODY = 100_000, 28 * 24 * 60, 20 << 20
@@ -7,6 +8,8 @@ DAY = 24 * 60
 PASSWORD = "a password for this script"
 WIDE = "\N{TELEVISION}"  # Four bytes, which is the most that a character takes.
 token = ""
+
+Source = collections.namedtuple("Source", "id path")
 
 
 # To call another copy of the server, put its URL in front of the path.
@@ -58,7 +61,7 @@ def part(name, lines):
 
 def upload_parts(source, parts, status=201, query=""):
     body = b"".join(parts) + b"--cut--\r\n"
-    return call("POST", f"{source}/files{query}", body, "multipart/form-data; boundary=cut", status)
+    return call("POST", f"{source.path}/files{query}", body, "multipart/form-data; boundary=cut", status)
 
 
 def upload(source, name, lines, status=201, query=""):
@@ -80,7 +83,8 @@ def new_channel(name):
 
 
 def new_source(channel, name):
-    return f"{channel}/sources/{call('POST', f'{channel}/sources', {'name': name}, status=201)['id']}"
+    source_id = call("POST", f"{channel}/sources", {"name": name}, status=201)["id"]
+    return Source(source_id, f"{channel}/sources/{source_id}")
 
 
 def wait_until_up(server):

@@ -1,8 +1,8 @@
 #!/usr/bin/env python3
 # Fills a channel to its quota on the built program, and checks every minute of its timeline.
 from desk import (
-    MAX_BODY, QUOTA, WINDOW, call, line, longest, minute_of, new_channel, running_server, stamp, upload,
-    upload_in_full_files,
+    MAX_BODY, QUOTA, WINDOW, call, line, longest, minute_of, new_channel, new_source, running_server, stamp,
+    upload, upload_in_full_files,
 )
 
 
@@ -20,8 +20,7 @@ def check_timeline(channel, title_at):
 
 def run():
     channel = new_channel("Largest")
-    ids = [call("POST", f"{channel}/sources", {"name": longest(name, 100)}, status=201)["id"] for name in "ab"]
-    high, low = (f"{channel}/sources/{each}" for each in ids)
+    high, low = (new_source(channel, longest(name, 100)) for name in "ab")
 
     # The programs begin tomorrow, so they all count toward the quota even if midnight passes.
     first = minute_of(call("GET", f"{channel}/timeline")["start"]) + 24 * 60
@@ -51,10 +50,10 @@ def run():
     check_timeline(channel, short_title)
     call("POST", f"{channel}/pins", {"title": "Pin", "start": stamp(first), "end": stamp(first + 9)}, status=201)
 
-    call("PUT", f"{channel}/ranking", {"source_ids": ids[::-1]})
+    call("PUT", f"{channel}/ranking", {"source_ids": [low.id, high.id]})
     call("POST", f"{channel}/merge")
     check_timeline(channel, lambda m: "No listing" if m < first else "Pin" if m < first + 9 else longest("long", 200))
-    call("DELETE", low, status=204)
+    call("DELETE", low.path, status=204)
 
 
 with running_server():

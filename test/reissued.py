@@ -8,10 +8,10 @@ from desk import (
 
 
 def all_files(source):
-    page = call("GET", f"{source}/files")
+    page = call("GET", f"{source.path}/files")
     files = page["items"]
     while page.get("next"):
-        page = call("GET", f"{source}/files?after={page['next']}")
+        page = call("GET", f"{source.path}/files?after={page['next']}")
         files += page["items"]
     return files
 
