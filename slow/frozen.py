@@ -5,6 +5,7 @@
 #   DATA=$(mktemp -d) PROGRAM=tmp/main PORT=8090 URL=http://127.0.0.1:8090 kit/bin/with-database slow/frozen.py
 import contextlib, itertools, os, signal, socket, sys, threading, time, urllib.parse
 from concurrent.futures import ThreadPoolExecutor
+from dataclasses import dataclass
 
 sys.path.append(os.path.join(os.path.dirname(__file__), "..", "test"))
 from desk import (
@@ -61,6 +62,24 @@ class Copy:
         self.resumed.set()
 
 
+# These two are the kinds of point at which a copy freezes. `arm` is called as its change begins.
+@dataclass
+class AfterBytes:
+    count: int
+    direction: str
+
+    def arm(self, copy):
+        copy.freeze_after(self.count, self.direction)
+
+
+@dataclass
+class AfterSeconds:
+    seconds: float
+
+    def arm(self, copy):
+        threading.Timer(self.seconds, copy.freeze).start()
+
+
 def merge(channel, source, status):
     call("POST", f"{channel}/merge", status=status)
 
@@ -85,12 +104,8 @@ def saved(channel, source):
 def frozen_in(copy, change, channel, source, point, status):
     url = copy.server.url
     with ThreadPoolExecutor(1) as pool:
-        if point != "after 50 ms":
-            copy.freeze_after(*point)
+        point.arm(copy)
         reply = pool.submit(change, url + channel, source._replace(path=url + source.path), status)
-        if point == "after 50 ms":
-            time.sleep(0.05)
-            copy.freeze()
         try:
             assert copy.frozen.wait(60), point
             yield
@@ -121,23 +136,24 @@ def a_short_pause_fails_nothing(copy, channel, source, change, point):
 
 # The second copy only gets the lock when the first has lost it, and has no two minutes of its own.
 def a_copy_freezes_as_it_waits_for_another(first, second, channel, source):
-    with frozen_in(first, merge, channel, source, (1 << 20, "received"), 503):
+    with frozen_in(first, merge, channel, source, AfterBytes(1 << 20, "received"), 503):
         time.sleep(10)
-        with frozen_in(second, merge, channel, source, "after 50 ms", 503):
+        with frozen_in(second, merge, channel, source, AfterSeconds(0.05), 503):
             time.sleep(120)
             new_source(channel, "sports")
 
 
 # Reading the listings, writing the entries, reading those back, and writing an upload's listings.
 POINTS = [
-    (merge, (1 << 20, "received")),
-    (merge, (1 << 20, "sent")),
-    (merge, (24 << 20, "received")),
-    (replace_file, (1 << 20, "sent")),
+    (merge, AfterBytes(1 << 20, "received")),
+    (merge, AfterBytes(1 << 20, "sent")),
+    (merge, AfterBytes(24 << 20, "received")),
+    (replace_file, AfterBytes(1 << 20, "sent")),
 ]
 
 with running_server(), contextlib.ExitStack() as stack:
-    cases = [(a_long_freeze_frees_the_channel_and_saves_nothing, each) for each in [(merge, "after 50 ms"), *POINTS]]
+    early = (merge, AfterSeconds(0.05))
+    cases = [(a_long_freeze_frees_the_channel_and_saves_nothing, each) for each in [early, *POINTS]]
     cases += [(a_short_pause_fails_nothing, each) for each in POINTS]
     runs = [(case, Copy(stack), *large_channel(str(at)), *each) for at, (case, each) in enumerate(cases)]
     runs.append((a_copy_freezes_as_it_waits_for_another, Copy(stack), Copy(stack), *large_channel("Queued")))
